@@ -1,0 +1,20 @@
+# Notes
+
+## Open questions about the spec
+- **Does a group free itself when its last member leaves?** Here it doesn't. The spec has agents free
+  a group, and refuses that while it has members, so an empty group stays live until it's freed.
+- **How is a group identified?** Here it has a name that its agent chooses. If commands took the
+  number, a late retry could free whichever group had been given that number since.
+- **May a mount be both a member and a slave of one group?** Here it may. An agent that turns a member
+  into a slave can then record the slave first, so that nobody frees the group in between.
+- **Who may connect?** The spec has no sign-in, so anyone who can reach the port may do everything.
+
+## Rules that must always hold
+1. No two live groups ever share a number.
+2. A new group gets the smallest number that is neither live nor held, so a number that a slave still
+   names is never handed out.
+3. A number is held exactly while at least one slave names it as master, and its held count is the
+   number of those slaves.
+4. A group that still has members is never freed, and the refusal lists exactly those members.
+5. A refused request changes nothing.
+6. What an agent was told `OK` about survives a restart, a crash or a power failure.
