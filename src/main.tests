@@ -1,0 +1,62 @@
+// These tests run the real main on a simulated network, disk and clock.
+import tasks
+import server/scenarios { kill, power_loss, send_sigterm, start, write_bytes }
+
+with scenarios
+
+fn with_server(scenario: fn()) {
+  scenarios.run(main, settings: ["--listen", "127.0.0.1:8090"], scenario)
+}
+
+// Sends lines on the named connection, which stays open. Returns the replies without their last
+// line ending, or an empty text if there were none.
+fn send(connection: Str, lines: Str) -> Text {
+  write_bytes(connection, "{lines}\n", 10s).bytes().utf8_lossy().trim_end()
+}
+
+test "groups are numbered from 1, and a name is only created once" {
+  with_server(() => {
+    expect send("a", "CREATE red\nCREATE green") == "OK 1\nOK 2"
+    expect send("b", "CREATE red") == "ERR exists 1"
+  })
+}
+
+test "numbering goes on after a shutdown, a kill and a power failure" {
+  with_server(() => {
+    expect send("a", "CREATE red") == "OK 1"
+    send_sigterm()
+    start([])
+    expect send("b", "CREATE green") == "OK 2"
+    kill()
+    start([])
+    expect send("c", "CREATE blue") == "OK 3"
+    power_loss()
+    start([])
+    expect send("d", "CREATE red\nCREATE gray") == "ERR exists 1\nOK 4"
+  })
+}
+
+test "agents that create groups at once get different numbers" {
+  with_server(() => {
+    replies = simulate(only: [], () => tasks.map_index(3, i => send("agent-{i}", "CREATE g{i}")))
+    expect replies.sorted() == ["OK 1", "OK 2", "OK 3"]
+  })
+}
+
+test "a line that isn't a request closes the connection, and the lines after it aren't run" {
+  with_server(() => {
+    bad_line = each("POST / HTTP/1.1", "CREATE", "", "CREATE {"x".repeat(2_000)}")
+    reply = write_bytes("a", "CREATE red\n{bad_line}\nCREATE green\n", 1s)
+    expect reply.bytes() == "OK 1\nERR syntax\n"
+    expect reply.is_closed()
+    expect send("b", "CREATE green") == "OK 2"
+  })
+}
+
+test "a request may arrive in pieces, and end in CR LF" {
+  with_server(() => {
+    expect write_bytes("a", "CREATE r", 1s).bytes() == ""
+    expect send("a", "ed\r") == "OK 1"
+    expect send("a", "CREATE red") == "ERR exists 1"
+  })
+}

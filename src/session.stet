@@ -1,0 +1,33 @@
+// One connection's input, from the bytes that arrive to the requests that they hold.
+import streams
+import ./engine { Request }
+import ./protocol
+
+pub type Session {
+  lines: streams.LineReader = streams.LineReader.new_fail_fast(protocol.max_line_size),
+  received: List<u8> = [],
+  has_input_ended: Bool = false,
+}
+
+// What a session has next.
+pub type Input =
+  | request(Request)
+  | invalid     // A line that isn't a request.
+  | incomplete  // There's no whole line yet.
+  | ended       // There will be no more whole lines.
+
+pub fn Session.new() -> Session { Session {} }
+
+pub fn Session.receive(edit self, bytes: [u8]) { @received.extend(bytes) }
+
+pub fn Session.end_input(edit self) { @has_input_ended = true }
+
+// A last line with no ending is never run, since its last word may have been cut short.
+pub fn Session.next(edit self) -> Input {
+  has_line = @lines.next_from_buffer(edit @received, ended: false) catch _ { return :invalid }
+  if not has_line {
+    return if @has_input_ended { :ended } else { :incomplete }
+  }
+
+  :request(protocol.parse(@lines.line()) else return :invalid)
+}

@@ -1,0 +1,13 @@
+// The values that requests carry, and their limits.
+
+pub const max_name_size = 255
+
+// A group's shared number, which its slaves record as their master. Linux uses 0 to mean "none".
+pub type Number = Int where it >= 1
+
+// The name of a group or a mount. It's one word of the protocol, so it has no spaces.
+pub type Name = Text where is_name(it)
+
+fn is_name(text: Str) -> Bool {
+  1 <= text.size <= max_name_size and text.bytes.all(byte => byte is '!'..='~')
+}
