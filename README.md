@@ -10,3 +10,4 @@ A request is one line of words, and gets one reply. Requests may be sent without
 | Request | Reply | Refusals |
 |-|-|-|
 | `CREATE group` | `OK number` | `exists number` |
+| `FREE group` | `OK number` | `no_group` |

@@ -5,7 +5,7 @@ import server/state_machine
 import ./keeper { Keeper, Refusal }
 import ./terms { Name, Number }
 
-pub type Command = create(group: Name)
+pub type Command = create(group: Name) | free(group: Name)
 pub Command is Bytes
 
 pub type Answer = number(Number)
@@ -37,6 +37,7 @@ pub fn submit(take requests: List<Request>) -> List<Reply> {
 pub fn execute(edit keeper: Keeper, command: Command) -> Answer fails Refusal {
   match command {
     :create(group) => :number(keeper.create(group))
+    :free(group) => :number(keeper.free(group))
   }
 }
 
@@ -53,7 +54,7 @@ State is state_machine.InRows {
   }
 
   fn restore(edit self, row: SnapshotRow) {
-    :group(group, _) = row
-    _ = @keeper.create(group) catch _ { panic("a snapshot's rows don't contradict each other") }
+    :group(group, number) = row
+    @keeper.create_with_number(group, number)
   }
 }

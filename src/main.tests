@@ -36,6 +36,16 @@ test "numbering goes on after a shutdown, a kill and a power failure" {
   })
 }
 
+test "freed numbers are reused smallest first, even after a restart" {
+  with_server(() => {
+    expect send("a", "CREATE a\nCREATE b\nCREATE c\nCREATE d") == "OK 1\nOK 2\nOK 3\nOK 4"
+    expect send("a", "FREE c\nFREE a\nFREE a") == "OK 3\nOK 1\nERR no_group"
+    send_sigterm()
+    start([])
+    expect send("b", "CREATE c\nCREATE e\nCREATE f") == "OK 1\nOK 3\nOK 5"
+  })
+}
+
 test "agents that create groups at once get different numbers" {
   with_server(() => {
     replies = simulate(only: [], () => tasks.map_index(3, i => send("agent-{i}", "CREATE g{i}")))

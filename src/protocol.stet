@@ -12,6 +12,7 @@ pub const syntax_error = "ERR syntax\n"
 pub fn parse(line: [u8]) -> Request? {
   match (try line.utf8()).words().list() {
     ["CREATE", group] => :execute(:create(try Name.of(group)))
+    ["FREE", group] => :execute(:free(try Name.of(group)))
     else => none
   }
 }
@@ -34,5 +35,6 @@ fn format_answer(answer: Answer) -> Text {
 fn format_refusal(refusal: Refusal) -> Text {
   match refusal {
     :exists(number) => "ERR exists {number}\n"
+    :no_group => "ERR no_group\n"
   }
 }
