@@ -10,4 +10,6 @@ A request is one line of words, and gets one reply. Requests may be sent without
 | Request | Reply | Refusals |
 |-|-|-|
 | `CREATE group` | `OK number` | `exists number` |
-| `FREE group` | `OK number` | `no_group` |
+| `JOIN group mount` | `OK number` | `no_group`, `other_group number`, `full` |
+| `LEAVE group mount` | `OK members-left` | `no_group`, `not_member` |
+| `FREE group` | `OK number` | `no_group`, `has_members n` and then n lines of `member mount` |

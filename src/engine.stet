@@ -5,10 +5,15 @@ import server/state_machine
 import ./keeper { Keeper, Refusal }
 import ./terms { Name, Number }
 
-pub type Command = create(group: Name) | free(group: Name)
+pub type Command =
+  | create(group: Name)
+  | free(group: Name)
+  | join(group: Name, mount: Name)
+  | leave(group: Name, mount: Name)
+
 pub Command is Bytes
 
-pub type Answer = number(Number)
+pub type Answer = number(Number) | members_left(Size)
 
 pub type Request = state_machine.Call<Command, ()>
 pub type Reply = state_machine.Reply<Answer, Refusal, ()>
@@ -38,23 +43,38 @@ pub fn execute(edit keeper: Keeper, command: Command) -> Answer fails Refusal {
   match command {
     :create(group) => :number(keeper.create(group))
     :free(group) => :number(keeper.free(group))
+    :join(group, mount) => :number(keeper.join(group, mount))
+    :leave(group, mount) => :members_left(keeper.leave(group, mount))
   }
 }
 
 // ## Snapshots
+// A snapshot is a short history that leads to the state. It's restored by the Keeper's own methods,
+// so what's loaded keeps the Keeper's rules.
 
-type SnapshotRow = group(group: Name, number: Number)
+type SnapshotRow = group(group: Name, number: Number) | member(group: Name, mount: Name)
 SnapshotRow is Bytes
 
 State is state_machine.InRows {
   Row = SnapshotRow
 
   fn each_row(self, save: fn(take SnapshotRow)) {
-    for group, number in @keeper.groups { save(:group(group, number)) }
+    for group, number in @keeper.groups {
+      save(:group(group, number))
+      for mount in @keeper.members.list(number) { save(:member(group, mount)) }
+    }
   }
 
   fn restore(edit self, row: SnapshotRow) {
-    :group(group, number) = row
-    @keeper.create_with_number(group, number)
+    restore_row(edit @keeper, row) catch _ {
+      panic("a snapshot's rows don't contradict each other")
+    }
+  }
+}
+
+fn restore_row(edit keeper: Keeper, row: SnapshotRow) {
+  match row {
+    :group(group, number) => keeper.create_with_number(group, number)
+    :member(group, mount) => _ = keeper.join(group, mount)
   }
 }

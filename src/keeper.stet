@@ -1,22 +1,30 @@
 // The groups and their numbers, and the rules for changing them. Nothing here waits or uses a port.
+import ./links { Links, links_to }
 import ./pool { Pool }
-import ./terms { Name, Number }
+import ./terms { Name, Number, max_mounts_per_number, same_except }
 
 // Why a command was refused.
 pub type Refusal =
-  | exists(Number)  // A live group already has that name, and this is its number.
-  | no_group        // No live group has that name.
+  | exists(Number)           // A live group already has that name, and this is its number.
+  | no_group                 // No live group has that name.
+  | has_members(List<Name>)  // The group can't be freed, because these mounts are its members.
+  | other_group(Number)      // The mount is a member of another group, which has this number.
+  | not_member               // The mount isn't a member of that group.
+  | full                     // The group has as many members as it may.
 
 pub type Keeper {
   pub readonly groups: Map<Name, Number> = Map(),  // The live groups.
   // The group that each number in use was issued to.
   pub readonly owners: Map<Number, Name> = Map(),
+  pub readonly members: Links = Links.new(),  // Each shared mount, and its group's number.
   pool: Pool = Pool.new(),
 }
   // **Unique numbers.** No two live groups share a number.
   claim every a, number_a in @groups {
     every b, number_b in @groups { a == b or number_a != number_b }
   }
+  // **No orphans.** Every member's group is live.
+  claim every _, number in @members.numbers { @is_live(number) }
   claim every group, number in @groups { @owners.get(number) == group }
   claim every number: Number { @owners.has(number) == @is_live(number) }
   claim every number: Number { @pool.is_taken(number) == @owners.has(number) }
@@ -27,14 +35,15 @@ pub spec fn Keeper.is_live(self, number: Number) -> Bool {
   any _, each in @groups { each == number }
 }
 
+// ## Groups
+
 // Creates a group, and returns its number.
 pub fn Keeper.create(edit self, group: Name) -> Number fails Refusal {
   claim fails == (old @groups).has(group)
   claim if fails { identical(self, old self) }
   claim if succeeds { @groups.get(group) == result }
-  claim every other: Name {
-    other == group or @groups.get(other) == (old @groups).get(other)
-  }
+  claim same_except(group, old @groups, @groups)
+  claim identical(@members, old @members)
 
   // **Allocation.** It gets the smallest number that isn't live.
   claim if succeeds { not (old self).is_live(result) }
@@ -61,19 +70,81 @@ pub fn Keeper.create_with_number(edit self, group: Name, number: Number) {
 
 // Ends a group, and returns the number that it had.
 pub fn Keeper.free(edit self, group: Name) -> Number fails Refusal {
-  claim succeeds == (old @groups).has(group)
+  // **Freeing.** A live group is freed exactly if it has no members, and a refusal lists them.
+  claim match (old @groups).get(group) {
+    none => fails :no_group
+    some(number) => if links_to(old @members.numbers, number) == 0 {
+      succeeds
+    } else {
+      fails :has_members(listed)
+        and listed.size == links_to(@members.numbers, number)
+        and every mount: Name { listed.has(mount) == (@members.numbers.get(mount) == number) }
+    }
+  }
+
   claim if fails { identical(self, old self) }
   claim if succeeds {
     (old @groups).get(group) == result and not @groups.has(group)
   }
 
-  claim every other: Name {
-    other == group or @groups.get(other) == (old @groups).get(other)
-  }
+  claim same_except(group, old @groups, @groups)
+  claim identical(@members, old @members)
 
   number = @groups.get(group) else fail Refusal.no_group
+  if @members.count(number) > 0 { fail Refusal.has_members(@members.list(number)) }
   _ = @groups.swap_remove(group)
   _ = @owners.swap_remove(number)
   @pool.release(number)
   number
+}
+
+// ## Members
+
+// Makes a mount a member of a group, unless it's one already, and returns the group's number.
+pub fn Keeper.join(edit self, group: Name, mount: Name) -> Number fails Refusal {
+  claim succeeds
+    == ((old @groups).get(group) is some(number) and can_link(old @members, mount, number))
+  claim if fails { identical(self, old self) }
+  claim if succeeds {
+    @groups.get(group) == result and @members.numbers.get(mount) == result
+  }
+
+  claim same_except(mount, old @members.numbers, @members.numbers)
+  claim identical(@groups, old @groups)
+
+  number = @groups.get(group) else fail Refusal.no_group
+  if @members.numbers.get(mount) is some(current) {
+    if current != number { fail Refusal.other_group(current) }
+    return number
+  }
+
+  if @members.count(number) >= max_mounts_per_number { fail Refusal.full }
+  @members.add(mount, number)
+  number
+}
+
+// Takes a mount out of a group, and returns how many members are left.
+pub fn Keeper.leave(edit self, group: Name, mount: Name) -> Size fails Refusal {
+  claim succeeds
+    == ((old @groups).get(group) is some(number) and (old @members.numbers).get(mount) == number)
+  claim if fails { identical(self, old self) }
+  claim if succeeds {
+    not @members.numbers.has(mount) and result == links_to(@members.numbers, @groups[group])
+  }
+
+  claim same_except(mount, old @members.numbers, @members.numbers)
+  claim identical(@groups, old @groups)
+
+  number = @groups.get(group) else fail Refusal.no_group
+  if @members.numbers.get(mount) != number { fail Refusal.not_member }
+  @members.remove(mount)
+  @members.count(number)
+}
+
+// True if the mount has this link already, or has none and the number has room for another.
+spec fn can_link(links: Links, mount: Name, number: Number) -> Bool {
+  match links.numbers.get(mount) {
+    some(current) => current == number
+    none => links_to(links.numbers, number) < max_mounts_per_number
+  }
 }

@@ -46,6 +46,37 @@ test "freed numbers are reused smallest first, even after a restart" {
   })
 }
 
+test "a group can't be freed until its last member has left, and the refusal lists the members" {
+  with_server(() => {
+    expect send("a", "CREATE red\nJOIN red n2:/m\nJOIN red n1:/m") == "OK 1\nOK 1\nOK 1"
+    expect send("a", "FREE red") == "ERR has_members 2\nmember n1:/m\nmember n2:/m"
+    send_sigterm()
+    start([])
+    expect send("b", "LEAVE red n1:/m") == "OK 1"
+    expect send("b", "FREE red") == "ERR has_members 1\nmember n2:/m"
+    expect send("b", "LEAVE red n2:/m\nFREE red") == "OK 0\nOK 1"
+  })
+}
+
+test "a mount is a member of one group at most, and joining it again changes nothing" {
+  with_server(() => {
+    expect send("a", "CREATE red\nCREATE green") == "OK 1\nOK 2"
+    expect send("a", "JOIN red m\nJOIN red m") == "OK 1\nOK 1"
+    expect send("a", "JOIN green m\nLEAVE green m") == "ERR other_group 1\nERR not_member"
+    expect send("a", "JOIN blue m\nLEAVE blue m") == "ERR no_group\nERR no_group"
+    expect send("a", "LEAVE red m\nLEAVE red m") == "OK 0\nERR not_member"
+  })
+}
+
+test "when a join and a free race, only one of them succeeds" {
+  with_server(() => {
+    expect send("a", "CREATE red") == "OK 1"
+    replies =
+      simulate(only: [], () => tasks.map(["JOIN red m", "FREE red"], line => send(line, line)))
+    expect replies == ["OK 1", "ERR has_members 1\nmember m"] or replies == ["ERR no_group", "OK 1"]
+  })
+}
+
 test "agents that create groups at once get different numbers" {
   with_server(() => {
     replies = simulate(only: [], () => tasks.map_index(3, i => send("agent-{i}", "CREATE g{i}")))

@@ -13,6 +13,8 @@ pub fn parse(line: [u8]) -> Request? {
   match (try line.utf8()).words().list() {
     ["CREATE", group] => :execute(:create(try Name.of(group)))
     ["FREE", group] => :execute(:free(try Name.of(group)))
+    ["JOIN", group, mount] => :execute(:join(try Name.of(group), try Name.of(mount)))
+    ["LEAVE", group, mount] => :execute(:leave(try Name.of(group), try Name.of(mount)))
     else => none
   }
 }
@@ -29,6 +31,7 @@ pub fn format(reply: Reply) -> Text {
 fn format_answer(answer: Answer) -> Text {
   match answer {
     :number(number) => "OK {number}\n"
+    :members_left(count) => "OK {count}\n"
   }
 }
 
@@ -36,5 +39,16 @@ fn format_refusal(refusal: Refusal) -> Text {
   match refusal {
     :exists(number) => "ERR exists {number}\n"
     :no_group => "ERR no_group\n"
+    :has_members(members) => "ERR has_members {members.size}\n{format_mounts("member", members)}"
+    :other_group(number) => "ERR other_group {number}\n"
+    :not_member => "ERR not_member\n"
+    :full => "ERR full\n"
   }
+}
+
+// Writes a line for each mount. They're sorted, so that a restart doesn't change a listing.
+fn format_mounts(role: Str, mounts: [Name]) -> Text {
+  var text = ""
+  for mount in mounts.sorted() { text.add("{role} {mount}\n") }
+  text
 }

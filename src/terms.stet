@@ -2,6 +2,9 @@
 
 pub const max_name_size = 255
 
+// The most members that a group may have. Linux allows a namespace as many mounts.
+pub const max_mounts_per_number = 100_000
+
 // A group's shared number, which its slaves record as their master. Linux uses 0 to mean "none".
 pub type Number = Int where it >= 1
 
@@ -10,4 +13,9 @@ pub type Name = Text where is_name(it)
 
 fn is_name(text: Str) -> Bool {
   1 <= text.size <= max_name_size and text.bytes.all(byte => byte is '!'..='~')
+}
+
+// True if the two maps agree on every name but this one.
+pub spec fn same_except(name: Name, before: Map<Name, Number>, after: Map<Name, Number>) -> Bool {
+  every other: Name { other == name or after.get(other) == before.get(other) }
 }
