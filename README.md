@@ -12,4 +12,6 @@ A request is one line of words, and gets one reply. Requests may be sent without
 | `CREATE group` | `OK number` | `exists number` |
 | `JOIN group mount` | `OK number` | `no_group`, `other_group number`, `full` |
 | `LEAVE group mount` | `OK members-left` | `no_group`, `not_member` |
-| `FREE group` | `OK number` | `no_group`, `has_members n` and then n lines of `member mount` |
+| `SLAVE group mount` | `OK number` | `no_group`, `other_master number`, `full` |
+| `UNSLAVE mount` | `OK number held-count` | `not_slave` |
+| `FREE group` | `OK number held-count` | `no_group`, `has_members n` and then n lines of `member mount` |

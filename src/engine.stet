@@ -10,10 +10,12 @@ pub type Command =
   | free(group: Name)
   | join(group: Name, mount: Name)
   | leave(group: Name, mount: Name)
+  | slave(group: Name, mount: Name)
+  | unslave(mount: Name)
 
 pub Command is Bytes
 
-pub type Answer = number(Number) | members_left(Size)
+pub type Answer = number(Number) | members_left(Size) | held_by(number: Number, slaves: Size)
 
 pub type Request = state_machine.Call<Command, ()>
 pub type Reply = state_machine.Reply<Answer, Refusal, ()>
@@ -42,9 +44,17 @@ pub fn submit(take requests: List<Request>) -> List<Reply> {
 pub fn execute(edit keeper: Keeper, command: Command) -> Answer fails Refusal {
   match command {
     :create(group) => :number(keeper.create(group))
-    :free(group) => :number(keeper.free(group))
+    :free(group) => {
+      number = keeper.free(group)
+      :held_by(number, keeper.held_count(number))
+    }
     :join(group, mount) => :number(keeper.join(group, mount))
     :leave(group, mount) => :members_left(keeper.leave(group, mount))
+    :slave(group, mount) => :number(keeper.add_slave(group, mount))
+    :unslave(mount) => {
+      number = keeper.remove_slave(mount)
+      :held_by(number, keeper.held_count(number))
+    }
   }
 }
 
@@ -52,17 +62,26 @@ pub fn execute(edit keeper: Keeper, command: Command) -> Answer fails Refusal {
 // A snapshot is a short history that leads to the state. It's restored by the Keeper's own methods,
 // so what's loaded keeps the Keeper's rules.
 
-type SnapshotRow = group(group: Name, number: Number) | member(group: Name, mount: Name)
+type SnapshotRow =
+  | group(group: Name, number: Number)
+  | member(group: Name, mount: Name)
+  | slave(group: Name, mount: Name)
+  | freed(group: Name)
+
 SnapshotRow is Bytes
 
 State is state_machine.InRows {
   Row = SnapshotRow
 
   fn each_row(self, save: fn(take SnapshotRow)) {
-    for group, number in @keeper.groups {
-      save(:group(group, number))
-      for mount in @keeper.members.list(number) { save(:member(group, mount)) }
+    // Freed groups come first, since a live one may have the same name.
+    for number, group in @keeper.owners {
+      if @keeper.live_group(number) is not none { continue }
+      save_group(@keeper, group, number, save)
+      save(:freed(group))
     }
+
+    for group, number in @keeper.groups { save_group(@keeper, group, number, save) }
   }
 
   fn restore(edit self, row: SnapshotRow) {
@@ -72,9 +91,17 @@ State is state_machine.InRows {
   }
 }
 
+fn save_group(keeper: Keeper, group: Name, number: Number, save: fn(take SnapshotRow)) {
+  save(:group(group, number))
+  for mount in keeper.members.list(number) { save(:member(group, mount)) }
+  for mount in keeper.slaves.list(number) { save(:slave(group, mount)) }
+}
+
 fn restore_row(edit keeper: Keeper, row: SnapshotRow) {
   match row {
     :group(group, number) => keeper.create_with_number(group, number)
     :member(group, mount) => _ = keeper.join(group, mount)
+    :slave(group, mount) => _ = keeper.add_slave(group, mount)
+    :freed(group) => _ = keeper.free(group)
   }
 }

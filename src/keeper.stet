@@ -10,13 +10,17 @@ pub type Refusal =
   | has_members(List<Name>)  // The group can't be freed, because these mounts are its members.
   | other_group(Number)      // The mount is a member of another group, which has this number.
   | not_member               // The mount isn't a member of that group.
-  | full                     // The group has as many members as it may.
+  | other_master(Number)     // The mount is a slave already, and this is its master's number.
+  | not_slave                // The mount isn't a slave.
+  | full                     // The group has as many members, or slaves, as it may.
 
 pub type Keeper {
   pub readonly groups: Map<Name, Number> = Map(),  // The live groups.
-  // The group that each number in use was issued to.
+  // The group that each live or held number was issued to. That group may have been freed since,
+  // and another may now have its name.
   pub readonly owners: Map<Number, Name> = Map(),
   pub readonly members: Links = Links.new(),  // Each shared mount, and its group's number.
+  pub readonly slaves: Links = Links.new(),   // Each slave mount, and its master's number.
   pool: Pool = Pool.new(),
 }
   // **Unique numbers.** No two live groups share a number.
@@ -26,13 +30,36 @@ pub type Keeper {
   // **No orphans.** Every member's group is live.
   claim every _, number in @members.numbers { @is_live(number) }
   claim every group, number in @groups { @owners.get(number) == group }
-  claim every number: Number { @owners.has(number) == @is_live(number) }
+  claim every number: Number { @owners.has(number) == @is_in_use(number) }
   claim every number: Number { @pool.is_taken(number) == @owners.has(number) }
 
 pub fn Keeper.new() -> Keeper { Keeper {} }
 
 pub spec fn Keeper.is_live(self, number: Number) -> Bool {
   any _, each in @groups { each == number }
+}
+
+pub spec fn Keeper.is_held(self, number: Number) -> Bool {
+  any _, master in @slaves.numbers { master == number }
+}
+
+pub spec fn Keeper.is_in_use(self, number: Number) -> Bool { @is_live(number) or @is_held(number) }
+
+// Returns the name of the live group that has this number.
+pub fn Keeper.live_group(self, number: Number) -> read Name? {
+  claim (result is not none) == @is_live(number)
+  claim if result is some(group) { @groups.get(group) == number }
+
+  owner = try @owners.get(number)
+  if @groups.get(owner) == number { owner } else { none }
+}
+
+pub fn Keeper.held_count(self, number: Number) -> Size {
+  // **Holds.** The count is the number of slaves that name it, and it's held while there are any.
+  claim result == @slaves.numbers.values().count(master => master == number)
+  claim (result > 0) == @is_held(number)
+
+  @slaves.count(number)
 }
 
 // ## Groups
@@ -43,14 +70,19 @@ pub fn Keeper.create(edit self, group: Name) -> Number fails Refusal {
   claim if fails { identical(self, old self) }
   claim if succeeds { @groups.get(group) == result }
   claim same_except(group, old @groups, @groups)
-  claim identical(@members, old @members)
+  claim identical(@members, old @members) and identical(@slaves, old @slaves)
 
-  // **Allocation.** It gets the smallest number that isn't live.
-  claim if succeeds { not (old self).is_live(result) }
+  // **Allocation.** It gets the smallest number that is neither live nor held.
+  claim if succeeds { not (old self).is_in_use(result) }
   claim if succeeds {
     every number: Number {
-      if number < result { (old self).is_live(number) }
+      if number < result { (old self).is_in_use(number) }
     }
+  }
+
+  // **No false masters.** No slave is ever traced to a group that was created after it.
+  claim if succeeds {
+    every _, master in @slaves.numbers { master != result }
   }
 
   if @groups.get(group) is some(number) { fail Refusal.exists(number) }
@@ -68,7 +100,7 @@ pub fn Keeper.create_with_number(edit self, group: Name, number: Number) {
   @groups[group] = number
 }
 
-// Ends a group, and returns the number that it had.
+// Ends a group, and returns the number that it had. That stays held if any slave names it.
 pub fn Keeper.free(edit self, group: Name) -> Number fails Refusal {
   // **Freeing.** A live group is freed exactly if it has no members, and a refusal lists them.
   claim match (old @groups).get(group) {
@@ -88,14 +120,19 @@ pub fn Keeper.free(edit self, group: Name) -> Number fails Refusal {
   }
 
   claim same_except(group, old @groups, @groups)
-  claim identical(@members, old @members)
+  claim identical(@members, old @members) and identical(@slaves, old @slaves)
 
   number = @groups.get(group) else fail Refusal.no_group
   if @members.count(number) > 0 { fail Refusal.has_members(@members.list(number)) }
   _ = @groups.swap_remove(group)
-  _ = @owners.swap_remove(number)
-  @pool.release(number)
+  if @slaves.count(number) == 0 { release(edit @owners, edit @pool, number) }
   number
+}
+
+// Makes a number available again, once it's neither live nor held.
+fn release(edit owners: Map<Number, Name>, edit pool: Pool, number: Number) {
+  _ = owners.swap_remove(number)
+  pool.release(number)
 }
 
 // ## Members
@@ -110,7 +147,7 @@ pub fn Keeper.join(edit self, group: Name, mount: Name) -> Number fails Refusal 
   }
 
   claim same_except(mount, old @members.numbers, @members.numbers)
-  claim identical(@groups, old @groups)
+  claim identical(@groups, old @groups) and identical(@slaves, old @slaves)
 
   number = @groups.get(group) else fail Refusal.no_group
   if @members.numbers.get(mount) is some(current) {
@@ -133,12 +170,55 @@ pub fn Keeper.leave(edit self, group: Name, mount: Name) -> Size fails Refusal {
   }
 
   claim same_except(mount, old @members.numbers, @members.numbers)
-  claim identical(@groups, old @groups)
+  claim identical(@groups, old @groups) and identical(@slaves, old @slaves)
 
   number = @groups.get(group) else fail Refusal.no_group
   if @members.numbers.get(mount) != number { fail Refusal.not_member }
   @members.remove(mount)
   @members.count(number)
+}
+
+// ## Slaves
+
+// Makes a mount a slave of a live group, unless it's one already, and returns the group's number.
+pub fn Keeper.add_slave(edit self, group: Name, mount: Name) -> Number fails Refusal {
+  claim succeeds
+    == ((old @groups).get(group) is some(number) and can_link(old @slaves, mount, number))
+  claim if fails { identical(self, old self) }
+  claim if succeeds {
+    @groups.get(group) == result and @slaves.numbers.get(mount) == result
+  }
+
+  claim same_except(mount, old @slaves.numbers, @slaves.numbers)
+  claim identical(@groups, old @groups) and identical(@members, old @members)
+
+  number = @groups.get(group) else fail Refusal.no_group
+  if @slaves.numbers.get(mount) is some(current) {
+    if current != number { fail Refusal.other_master(current) }
+    return number
+  }
+
+  if @slaves.count(number) >= max_mounts_per_number { fail Refusal.full }
+  @slaves.add(mount, number)
+  number
+}
+
+// Forgets a slave, and returns the number that it named.
+pub fn Keeper.remove_slave(edit self, mount: Name) -> Number fails Refusal {
+  claim succeeds == (old @slaves.numbers).has(mount)
+  claim if fails { identical(self, old self) }
+  claim if succeeds {
+    (old @slaves.numbers).get(mount) == result and not @slaves.numbers.has(mount)
+  }
+
+  claim same_except(mount, old @slaves.numbers, @slaves.numbers)
+  claim identical(@groups, old @groups) and identical(@members, old @members)
+
+  number = @slaves.numbers.get(mount) else fail Refusal.not_slave
+  is_last_use = @held_count(number) == 1 and @live_group(number) is none
+  @slaves.remove(mount)
+  if is_last_use { release(edit @owners, edit @pool, number) }
+  number
 }
 
 // True if the mount has this link already, or has none and the number has room for another.

@@ -39,7 +39,7 @@ test "numbering goes on after a shutdown, a kill and a power failure" {
 test "freed numbers are reused smallest first, even after a restart" {
   with_server(() => {
     expect send("a", "CREATE a\nCREATE b\nCREATE c\nCREATE d") == "OK 1\nOK 2\nOK 3\nOK 4"
-    expect send("a", "FREE c\nFREE a\nFREE a") == "OK 3\nOK 1\nERR no_group"
+    expect send("a", "FREE c\nFREE a\nFREE a") == "OK 3 0\nOK 1 0\nERR no_group"
     send_sigterm()
     start([])
     expect send("b", "CREATE c\nCREATE e\nCREATE f") == "OK 1\nOK 3\nOK 5"
@@ -54,7 +54,7 @@ test "a group can't be freed until its last member has left, and the refusal lis
     start([])
     expect send("b", "LEAVE red n1:/m") == "OK 1"
     expect send("b", "FREE red") == "ERR has_members 1\nmember n2:/m"
-    expect send("b", "LEAVE red n2:/m\nFREE red") == "OK 0\nOK 1"
+    expect send("b", "LEAVE red n2:/m\nFREE red") == "OK 0\nOK 1 0"
   })
 }
 
@@ -68,12 +68,50 @@ test "a mount is a member of one group at most, and joining it again changes not
   })
 }
 
+test "a freed number is held until the last slave that names it is gone" {
+  with_server(() => {
+    expect send("a", "CREATE red\nSLAVE red s1\nSLAVE red s2") == "OK 1\nOK 1\nOK 1"
+    expect send("a", "FREE red\nSLAVE red s3") == "OK 1 2\nERR no_group"
+    expect send("a", "CREATE red") == "OK 2"
+    send_sigterm()
+    start([])
+    expect send("b", "UNSLAVE s1\nCREATE green") == "OK 1 1\nOK 3"
+    expect send("b", "UNSLAVE s2\nCREATE blue") == "OK 1 0\nOK 1"
+  })
+}
+
+test "a live group keeps its number when its last slave goes" {
+  with_server(() => {
+    expect send("a", "CREATE red\nSLAVE red s\nUNSLAVE s") == "OK 1\nOK 1\nOK 1 0"
+    expect send("a", "CREATE green") == "OK 2"
+  })
+}
+
+test "a slave has one master, and counts once however often it's recorded" {
+  with_server(() => {
+    expect send("a", "CREATE red\nCREATE green") == "OK 1\nOK 2"
+    expect send("a", "SLAVE red s\nSLAVE red s\nSLAVE green s") == "OK 1\nOK 1\nERR other_master 1"
+    expect send("a", "UNSLAVE s\nUNSLAVE s") == "OK 1 0\nERR not_slave"
+  })
+}
+
+test "a slave that races a free either holds the number or is refused" {
+  with_server(() => {
+    expect send("a", "CREATE red") == "OK 1"
+    replies =
+      simulate(only: [], () => tasks.map(["SLAVE red s", "FREE red"], line => send(line, line)))
+    outcome = replies + [send("a", "CREATE green")]
+    expect outcome == ["OK 1", "OK 1 1", "OK 2"] or outcome == ["ERR no_group", "OK 1 0", "OK 1"]
+  })
+}
+
 test "when a join and a free race, only one of them succeeds" {
   with_server(() => {
     expect send("a", "CREATE red") == "OK 1"
     replies =
       simulate(only: [], () => tasks.map(["JOIN red m", "FREE red"], line => send(line, line)))
-    expect replies == ["OK 1", "ERR has_members 1\nmember m"] or replies == ["ERR no_group", "OK 1"]
+    expect replies == ["OK 1", "ERR has_members 1\nmember m"]
+      or replies == ["ERR no_group", "OK 1 0"]
   })
 }
 

@@ -15,6 +15,8 @@ pub fn parse(line: [u8]) -> Request? {
     ["FREE", group] => :execute(:free(try Name.of(group)))
     ["JOIN", group, mount] => :execute(:join(try Name.of(group), try Name.of(mount)))
     ["LEAVE", group, mount] => :execute(:leave(try Name.of(group), try Name.of(mount)))
+    ["SLAVE", group, mount] => :execute(:slave(try Name.of(group), try Name.of(mount)))
+    ["UNSLAVE", mount] => :execute(:unslave(try Name.of(mount)))
     else => none
   }
 }
@@ -32,6 +34,7 @@ fn format_answer(answer: Answer) -> Text {
   match answer {
     :number(number) => "OK {number}\n"
     :members_left(count) => "OK {count}\n"
+    :held_by(number, slaves) => "OK {number} {slaves}\n"
   }
 }
 
@@ -42,6 +45,8 @@ fn format_refusal(refusal: Refusal) -> Text {
     :has_members(members) => "ERR has_members {members.size}\n{format_mounts("member", members)}"
     :other_group(number) => "ERR other_group {number}\n"
     :not_member => "ERR not_member\n"
+    :other_master(number) => "ERR other_master {number}\n"
+    :not_slave => "ERR not_slave\n"
     :full => "ERR full\n"
   }
 }

@@ -2,7 +2,8 @@
 
 pub const max_name_size = 255
 
-// The most members that a group may have. Linux allows a namespace as many mounts.
+// The most members that a group may have, and the most slaves. Linux allows a namespace as many
+// mounts.
 pub const max_mounts_per_number = 100_000
 
 // A group's shared number, which its slaves record as their master. Linux uses 0 to mean "none".
