@@ -15,3 +15,5 @@ A request is one line of words, and gets one reply. Requests may be sent without
 | `SLAVE group mount` | `OK number` | `no_group`, `other_master number`, `full` |
 | `UNSLAVE mount` | `OK number held-count` | `not_slave` |
 | `FREE group` | `OK number held-count` | `no_group`, `has_members n` and then n lines of `member mount` |
+| `WHO number` | `OK free`, or `OK live group=G members=M slaves=N` and then N lines of `slave mount`. It's `OK held …` once the group is freed | |
+| `TRACE mount` | `OK shared=number master=number`, with 0 for none | |

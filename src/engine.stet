@@ -3,6 +3,7 @@ import bytes { Bytes }
 import error
 import server/state_machine
 import ./keeper { Keeper, Refusal }
+import ./queries { Finding, Query }
 import ./terms { Name, Number }
 
 pub type Command =
@@ -17,10 +18,10 @@ pub Command is Bytes
 
 pub type Answer = number(Number) | members_left(Size) | held_by(number: Number, slaves: Size)
 
-pub type Request = state_machine.Call<Command, ()>
-pub type Reply = state_machine.Reply<Answer, Refusal, ()>
+pub type Request = state_machine.Call<Command, Query>
+pub type Reply = state_machine.Reply<Answer, Refusal, Finding>
 
-pub shared port Engine = state_machine.Machine<State, Command, (), Answer, Refusal, ()>
+pub shared port Engine = state_machine.Machine<State, Command, Query, Answer, Refusal, Finding>
 
 pub type State { keeper: Keeper = Keeper.new() }
 
@@ -31,7 +32,7 @@ pub fn run(folder: Path, serve: concurrent fn() fails error.Error) {
     folder,
     () => State {},
     execute: (state, command) => execute(edit state.keeper, command),
-    look_up: (_, _) => (),
+    look_up: (state, query) => queries.look_up(state.keeper, query),
     serve: serve,
   )
 }

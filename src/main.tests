@@ -95,6 +95,31 @@ test "a slave has one master, and counts once however often it's recorded" {
   })
 }
 
+test "an operator can ask what names a number, and why it's held" {
+  with_server(() => {
+    _ = send(
+      "agent",
+      "CREATE red\nCREATE green\nJOIN red m\nJOIN green s2\nSLAVE red s2\nSLAVE red s1",
+    )
+    slaves = "slaves=2\nslave s1\nslave s2 group=green"
+    expect send("operator", "WHO 1") == "OK live group=red members=1 {slaves}"
+
+    _ = send("agent", "LEAVE red m\nFREE red\nCREATE red")
+    expect send("operator", "WHO 1") == "OK held group=red members=0 {slaves}"
+    expect send("operator", "WHO 3") == "OK live group=red members=0 slaves=0"
+
+    _ = send("agent", "UNSLAVE s1\nUNSLAVE s2")
+    expect send("operator", "WHO 1\nWHO 9223372036854775807") == "OK free\nOK free"
+  })
+}
+
+test "a mount can be traced to its group and its master" {
+  with_server(() => {
+    _ = send("agent", "CREATE red\nCREATE green\nJOIN green m\nSLAVE red m\nFREE red")
+    expect send("operator", "TRACE m\nTRACE other") == "OK shared=2 master=1\nOK shared=0 master=0"
+  })
+}
+
 test "a slave that races a free either holds the number or is refused" {
   with_server(() => {
     expect send("a", "CREATE red") == "OK 1"

@@ -1,7 +1,8 @@
 // Turns a line into a request, and a reply into lines. README.md describes the protocol.
 import ./engine { Answer, Reply, Request }
 import ./keeper { Refusal }
-import ./terms { Name }
+import ./queries { Finding, Usage }
+import ./terms { Name, Number }
 
 // The longest line, with its ending. It has room for a command and two names.
 pub const max_line_size = 1_024
@@ -17,6 +18,8 @@ pub fn parse(line: [u8]) -> Request? {
     ["LEAVE", group, mount] => :execute(:leave(try Name.of(group), try Name.of(mount)))
     ["SLAVE", group, mount] => :execute(:slave(try Name.of(group), try Name.of(mount)))
     ["UNSLAVE", mount] => :execute(:unslave(try Name.of(mount)))
+    ["WHO", number] => :look_up(:who(try Number.of(try number.parse_digits(10))))
+    ["TRACE", mount] => :look_up(:trace(try Name.of(mount)))
     else => none
   }
 }
@@ -25,7 +28,7 @@ pub fn format(reply: Reply) -> Text {
   match reply {
     :answered(answer) => format_answer(answer)
     :refused(refusal) => format_refusal(refusal)
-    :looked_up(_) => panic("there are no queries")
+    :looked_up(finding) => format_finding(finding)
     :failed(failure) => if failure.had_no_effect() { "ERR unavailable\n" } else { "ERR in_doubt\n" }
   }
 }
@@ -42,7 +45,9 @@ fn format_refusal(refusal: Refusal) -> Text {
   match refusal {
     :exists(number) => "ERR exists {number}\n"
     :no_group => "ERR no_group\n"
-    :has_members(members) => "ERR has_members {members.size}\n{format_mounts("member", members)}"
+    :has_members(members) => {
+      format_listing("ERR has_members {members.size}", members.map(mount => "member {mount}"))
+    }
     :other_group(number) => "ERR other_group {number}\n"
     :not_member => "ERR not_member\n"
     :other_master(number) => "ERR other_master {number}\n"
@@ -51,9 +56,29 @@ fn format_refusal(refusal: Refusal) -> Text {
   }
 }
 
-// Writes a line for each mount. They're sorted, so that a restart doesn't change a listing.
-fn format_mounts(role: Str, mounts: [Name]) -> Text {
-  var text = ""
-  for mount in mounts.sorted() { text.add("{role} {mount}\n") }
+fn format_finding(finding: Finding) -> Text {
+  match finding {
+    :unused => "OK free\n"
+    :in_use(usage) => format_usage(usage)
+    :mount(shared, master) => "OK shared={shared else 0} master={master else 0}\n"
+  }
+}
+
+fn format_usage(usage: Usage) -> Text {
+  state = if usage.is_live { "live" } else { "held" }
+  format_listing(
+    "OK {state} group={usage.group} members={usage.member_count} slaves={usage.slaves.size}",
+    usage.slaves.map(slave => match slave.group {
+      some(group) => "slave {slave.mount} group={group}"
+      none => "slave {slave.mount}"
+    }),
+  )
+}
+
+// The lines are sorted, so that a restart doesn't change a listing.
+fn format_listing(heading: Str, take lines: List<Text>) -> Text {
+  lines.sort()
+  var text = "{heading}\n"
+  for line in lines { text.add("{line}\n") }
   text
 }

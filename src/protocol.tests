@@ -1,0 +1,18 @@
+fn is_request(line: Str) -> Bool { parse(line) is not none }
+
+test is_request {
+  "JOIN red node-1:/var/lib/a\\040b" => true
+  "  WHO\t1 "                        => true
+  "CREATE {"x".repeat(255)}"         => true
+  "CREATE {"x".repeat(256)}"         => false
+  "CREATE café"                      => false
+  "create red"                       => false
+  "CREATE red green"                 => false
+  "SLAVE red"                        => false
+  "WHO 0"                            => false
+  "WHO -1"                           => false
+  "WHO 9223372036854775808"          => false
+}
+
+expect parse([u8(0xff)]) is none
+expect parse(concat(["CREATE a", [u8(0x1b)]])) is none

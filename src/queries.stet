@@ -1,0 +1,50 @@
+// The questions that operators can ask.
+import ./keeper { Keeper }
+import ./links { links_to }
+import ./terms { Name, Number }
+
+pub type Query = who(Number) | trace(mount: Name)
+
+pub type Finding = unused | in_use(Usage) | mount(shared: Number?, master: Number?)
+
+// What names a number. If its group isn't live, the slaves are why it's still held.
+pub data Usage { group: Name, is_live: Bool, member_count: Size, slaves: List<Slave> }
+
+// A slave may also be a member of a group, to which it passes on what its master sends.
+pub data Slave { mount: Name, group: Name? }
+
+pub fn look_up(keeper: Keeper, query: Query) -> Finding {
+  match query {
+    :who(number) => :in_use(usage(keeper, number) else return :unused)
+    :trace(mount) => :mount(keeper.members.numbers.get(mount), keeper.slaves.numbers.get(mount))
+  }
+}
+
+fn usage(keeper: Keeper, number: Number) -> Usage? {
+  claim (result is not none) == keeper.is_in_use(number)
+  claim if result is some(found) {
+    found.is_live == keeper.is_live(number)
+      and found.is_live == (keeper.groups.get(found.group) == number)
+      and found.member_count == links_to(keeper.members.numbers, number)
+  }
+
+  // **Explaining a hold.** It lists all the slaves that name the number, and no others.
+  claim if result is some(found) {
+    found.slaves.size == links_to(keeper.slaves.numbers, number) and every mount: Name {
+      found.slaves.any(slave => slave.mount == mount)
+        == (keeper.slaves.numbers.get(mount) == number)
+    }
+  }
+
+  Usage {
+    group: try keeper.owners.get(number),
+    is_live: keeper.live_group(number) is not none,
+    member_count: keeper.members.count(number),
+    slaves: keeper.slaves.list(number)
+      .map(mount => Slave { mount, group: group_of(keeper, mount) }),
+  }
+}
+
+fn group_of(keeper: Keeper, mount: Name) -> Name? {
+  keeper.live_group(try keeper.members.numbers.get(mount))
+}
