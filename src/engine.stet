@@ -42,6 +42,9 @@ pub fn submit(take requests: List<Request>) -> List<Reply> {
   state_machine.call_all(Engine, requests)
 }
 
+// Whether the reply may list mounts, and so be large.
+pub fn is_listing(request: Request) -> Bool { request is :execute(:free(_)) | :look_up(:who(_)) }
+
 pub fn execute(edit keeper: Keeper, command: Command) -> Answer fails Refusal {
   match command {
     :create(group) => :number(keeper.create(group))

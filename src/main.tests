@@ -1,6 +1,6 @@
 // These tests run the real main on a simulated network, disk and clock.
 import tasks
-import server/scenarios { kill, power_loss, send_sigterm, start, write_bytes }
+import server/scenarios { kill, power_loss, send_sigterm, start, wait, write_bytes }
 
 with scenarios
 
@@ -162,5 +162,54 @@ test "a request may arrive in pieces, and end in CR LF" {
     expect write_bytes("a", "CREATE r", 1s).bytes() == ""
     expect send("a", "ed\r") == "OK 1"
     expect send("a", "CREATE red") == "ERR exists 1"
+  })
+}
+
+// Creates the group "big", whose listing takes several write buffers. Returns that listing.
+fn create_big_group() -> Text {
+  mounts = List.filled_by(600, i => "{i.zero_pad(3)}{"x".repeat(250)}")
+  expect send("builder", "CREATE big") == "OK 1"
+  for some_mounts in mounts.chunks(200) {
+    _ = send("builder", some_mounts.map(mount => "JOIN big {mount}").join("\n"))
+  }
+
+  "ERR has_members 600\n{mounts.map(mount => "member {mount}\n").join("")}"
+}
+
+test "long replies arrive whole and in order, before the connection is closed" {
+  with_server(() => {
+    listing = create_big_group()
+    reply = write_bytes("a", "FREE big\nCREATE red\nFREE big\nBYE\n", 10s)
+    expect reply.bytes() == "{listing}OK 2\n{listing}ERR syntax\n"
+    expect reply.is_closed()
+  })
+}
+
+test "a client that doesn't read holds up only itself" {
+  with_server(() => {
+    listing = create_big_group()
+    first_part = write_bytes("slow", "{"FREE big\n".repeat(6)}CREATE late\n", 0s).bytes()
+    wait(1s)
+    expect send("quick", "CREATE early\nWHO 3") == "OK 2\nOK free"
+
+    rest = write_bytes("slow", "", 10s).bytes()
+    expect first_part + rest == "{listing.repeat(6)}OK 3\n"
+  })
+}
+
+test "a client that stops reading is disconnected, and its later requests aren't run" {
+  with_server(() => {
+    _ = create_big_group()
+    _ = write_bytes("stuck", "{"FREE big\n".repeat(6)}CREATE late\n", 0s)
+    wait(2m)
+    expect write_bytes("stuck", "", 10s).is_closed()
+    expect send("quick", "WHO 2") == "OK free"
+  })
+}
+
+test "a burst that takes several batches is answered in order" {
+  with_server(() => {
+    requests = List.filled_by(2_500, i => "CREATE g{i}").join("\n")
+    expect send("a", requests) == List.filled_by(2_500, i => "OK {i + 1}").join("\n")
   })
 }

@@ -3,10 +3,13 @@ import streams
 import ./engine { Request }
 import ./protocol
 
+pub type ConnectionId = distinct Int
+
 pub type Session {
   lines: streams.LineReader = streams.LineReader.new_fail_fast(protocol.max_line_size),
   received: List<u8> = [],
   has_input_ended: Bool = false,
+  pub is_in_line: Bool = false,  // Whether it's waiting for a turn in the event loop.
 }
 
 // What a session has next.
