@@ -1,6 +1,7 @@
 // Runs the Keeper as a state machine, which saves each command before it's answered.
 import bytes { Bytes }
 import error
+import tasks
 import server/state_machine
 import ./keeper { Keeper, Refusal }
 import ./queries { Finding, Query }
@@ -37,9 +38,10 @@ pub fn run(folder: Path, serve: concurrent fn() fails error.Error) {
   )
 }
 
-// Runs the requests in order, and returns their replies once they're on disk.
+// Runs the requests in order, and returns their replies once they're on disk. A shutdown waits for
+// that, so that it leaves no agent in doubt.
 pub fn submit(take requests: List<Request>) -> List<Reply> {
-  state_machine.call_all(Engine, requests)
+  tasks.uncanceled(forever, () => state_machine.call_all(Engine, requests))
 }
 
 // Whether the reply may list mounts, and so be large.

@@ -19,6 +19,7 @@ const limits: conns.Limits = conns.Limits {
   write_timeout: 30s,
 }
 
+const shutdown_timeout = 4s
 const max_batch_size = 1_024
 
 // A listing is a request whose reply may list mounts, which can take 50 MB. So a batch has only a
@@ -45,10 +46,20 @@ type Batch {
   goodbyes: List<(ConnectionId, Text)> = [],
 }
 
-// Serves until this task is canceled. `submit` has to return a reply for each request, in order.
+// Serves until this task is canceled, and then shuts down. `submit` has to return a reply for each
+// request, in order.
 pub fn serve(listener: net.Conn, submit: fn(take List<Request>) -> List<Reply>) {
   var server = Server {}
   while not tasks.is_canceled() { server.run_round([listener.id()], submit) }
+
+  Net.close(listener)
+  tasks.uncanceled(shutdown_timeout, () => server.drain(submit))
+}
+
+// Answers the requests that have been read, and closes each connection after its last reply.
+fn Server.drain(edit self, submit: fn(take List<Request>) -> List<Reply>) {
+  for id in @sessions.keys() { @end_input(id) }
+  while not @connections.is_empty() and not tasks.is_canceled() { @run_round([], submit) }
 }
 
 fn Server.run_round(
@@ -85,10 +96,7 @@ fn Server.handle(edit self, take event: conns.Event<ConnectionId>) {
       @connections.pause(id, true)
       @put_in_line(id)
     }
-    :read_closed(id) => if edit @sessions.get(id) is some(session) {
-      session.end_input()
-      @put_in_line(id)
-    }
+    :read_closed(id) => @end_input(id)
     :writable(id) => {
       @flush(id)
       @put_in_line(id)
@@ -99,6 +107,12 @@ fn Server.handle(edit self, take event: conns.Event<ConnectionId>) {
       @backlogs.swap_remove(id)
     }
   }
+}
+
+fn Server.end_input(edit self, id: ConnectionId) {
+  edit session = @sessions.get(id) else return
+  session.end_input()
+  @put_in_line(id)
 }
 
 // ## Taking turns

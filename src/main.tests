@@ -1,6 +1,9 @@
 // These tests run the real main on a simulated network, disk and clock.
 import tasks
-import server/scenarios { kill, power_loss, send_sigterm, start, wait, write_bytes }
+import server/scenarios {
+  checkpoint, close, kill, power_loss, send_sigterm, set_disk_fault, start, wait, write_bytes,
+  write_bytes_until,
+}
 
 with scenarios
 
@@ -211,5 +214,77 @@ test "a burst that takes several batches is answered in order" {
   with_server(() => {
     requests = List.filled_by(2_500, i => "CREATE g{i}").join("\n")
     expect send("a", requests) == List.filled_by(2_500, i => "OK {i + 1}").join("\n")
+  })
+}
+
+test "a request that's cut off by a disconnect isn't run" {
+  with_server(() => {
+    expect write_bytes("a", "CREATE red\nFREE red", 1s).bytes() == "OK 1\n"
+    close("a")
+    expect send("b", "CREATE red") == "ERR exists 1"
+  })
+}
+
+test "a shutdown answers the requests that it has read" {
+  with_server(() => {
+    expect send("a", "CREATE red") == "OK 1"
+    set_disk_fault(:slow(500ms))
+    (reply, _) = tasks.all(
+      () => write_bytes_until(
+        "a",
+        "{"FREE none\n".repeat(5)}CREATE green\n",
+        10s,
+        each => each.is_closed(),
+      ),
+      () => {
+        wait(100ms)
+        send_sigterm()
+      },
+    )
+    expect reply.bytes() == "{"ERR no_group\n".repeat(5)}OK 2\n"
+  })
+}
+
+test "a shutdown doesn't wait long for a client that's idle or doesn't read" {
+  with_server(() => {
+    _ = create_big_group()
+    _ = write_bytes("stuck", "FREE big\n".repeat(6), 0s)
+    wait(1s)
+    since = checkpoint()
+    send_sigterm()
+    expect since.exit_codes() == [0]
+    elapsed_ms = checkpoint().at - since.at
+    expect elapsed_ms < 5_000
+  })
+}
+
+test "a command that can't be saved is refused, and queries go on" {
+  with_server(() => {
+    expect send("a", "CREATE red\nSLAVE red s\nFREE red") == "OK 1\nOK 1\nOK 1 1"
+    set_disk_fault(:full)
+    expect send("a", "UNSLAVE s") == "ERR unavailable"
+    expect send("a", "TRACE s") == "OK shared=0 master=1"
+
+    set_disk_fault(:ok)
+    wait(10s)
+    expect send("a", "CREATE green") == "OK 2"
+  })
+}
+
+test "a command isn't answered until the disk has it, however long that takes" {
+  with_server(() => {
+    expect send("a", "CREATE red") == "OK 1"
+    set_disk_fault(:slow(40s))
+    expect write_bytes("a", "CREATE green\n", 35s).bytes() == ""
+    set_disk_fault(:ok)
+    expect write_bytes("a", "", 2m).bytes() == "OK 2\n"
+  })
+}
+
+test "an agent is told when a failing disk leaves its command in doubt" {
+  with_server(() => {
+    expect send("a", "CREATE red") == "OK 1"
+    set_disk_fault(:error)
+    expect write_bytes("a", "CREATE green\n", 1m).bytes() == "ERR in_doubt\n"
   })
 }

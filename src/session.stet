@@ -21,8 +21,11 @@ pub type Input =
 
 pub fn Session.new() -> Session { Session {} }
 
-pub fn Session.receive(edit self, bytes: [u8]) { @received.extend(bytes) }
+pub fn Session.receive(edit self, bytes: [u8]) {
+  if not @has_input_ended { @received.extend(bytes) }
+}
 
+// Call this when the client has finished sending, or the server is shutting down.
 pub fn Session.end_input(edit self) { @has_input_ended = true }
 
 // A last line with no ending is never run, since its last word may have been cut short.
