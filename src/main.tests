@@ -4,6 +4,7 @@ import server/scenarios {
   checkpoint, close, kill, power_loss, send_sigterm, set_disk_fault, start, wait, write_bytes,
   write_bytes_until,
 }
+import ./model { Model, Step }
 
 with scenarios
 
@@ -286,5 +287,69 @@ test "an agent is told when a failing disk leaves its command in doubt" {
     expect send("a", "CREATE red") == "OK 1"
     set_disk_fault(:error)
     expect write_bytes("a", "CREATE green\n", 1m).bytes() == "ERR in_doubt\n"
+  })
+}
+
+// ## Against the model
+
+fn all_findings(connection: Str) -> Text { send(connection, model.all_queries().join("\n")) }
+
+type Stop = shutdown | crash | power_failure
+type Lifetimes = List<(List<Step>, Stop)> where it.size <= 4
+
+test "the server agrees with the model across restarts" (lifetimes: Lifetimes) {
+  with_server(() => {
+    var expected = Model.new()
+    for index, (steps, stop) in lifetimes {
+      if not steps.is_empty() {
+        replies = send("agent-{index}", steps.map(step => step.line()).join("\n"))
+        expect replies == steps.map(step => expected.apply(step)).join("\n")
+      }
+
+      match stop {
+        :shutdown => send_sigterm()
+        :crash => kill()
+        :power_failure => power_loss()
+      }
+
+      start([])
+      expect all_findings("operator-{index}") == expected.all_findings().join("\n")
+    }
+  })
+}
+
+// This runs many times, each with a different fault inside `simulate`: a crash, a power failure, a
+// full disk or a failed sync, at each write and sync in turn.
+test "whatever fails, a command happens whole or not at all, and as its reply says" {
+  with_server(() => {
+    var before = Model.new()
+    for step in [
+      Step.create(:red),
+      :create(:green),
+      :slave(:red, :m1),
+      :slave(:green, :m2),
+      :free(:red),
+    ] {
+      expect send("agent", step.line()) == before.apply(step)
+    }
+
+    step = each(Step.create(:blue), Step.unslave(:m1), Step.free(:green))
+    var after = copy before
+    confirmation = after.apply(step)
+    reply = simulate(() => {
+      reply = send("agent", step.line())
+      send_sigterm()  // This takes a snapshot, so that the faults hit that too.
+      start([])
+      reply
+    })
+
+    findings = all_findings("operator")
+    was_saved = findings == after.all_findings().join("\n")
+    was_dropped = findings == before.all_findings().join("\n")
+    expect match reply {
+      "ERR unavailable" => was_dropped
+      "ERR in_doubt" | "" => was_saved or was_dropped
+      else => reply == confirmation and was_saved
+    }
   })
 }
