@@ -1,0 +1,115 @@
+// Tries the built server on what a simulation can't show: real sockets, many agents, and the
+// largest group that the limits allow. It runs in an empty folder, with the program's path in
+// PROGRAM and a free port in PORT.
+import exec
+import net
+import settings
+import streams
+import tasks
+
+const agent_count = 200
+const max_mounts = 100_000
+const max_name_size = 255
+
+type Client { socket: net.Conn, lines: streams.LineReader = streams.LineReader.new(1_024) }
+
+fn connect(port: net.Port) -> Client { Client { socket: net.connect("127.0.0.1", port) } }
+
+fn Client.read_line(edit self) -> Text {
+  if not @socket.next_line(edit @lines) { panic("the server closed the connection") }
+  @lines.line().utf8_lossy()
+}
+
+fn Client.expect_line(edit self, expected: Str) {
+  line = @read_line()
+  if line != expected { panic("expected {expected}, but got {line}") }
+}
+
+fn Client.ask(edit self, request: Str, expected: Str) {
+  @socket.add("{request}\n")
+  @expect_line(expected)
+}
+
+fn start_server(port: net.Port) -> exec.Child {
+  program = Env.get("PROGRAM") else panic("PROGRAM isn't set")
+  command = exec.any_program(program, ["--listen", "127.0.0.1:{port}"])
+  :started(server) = exec.start(command, exec.Start { output: :pipe, error: :inherit })
+    else panic("the server didn't start")
+  if Exec.stream(server, :output)?.next() is none { panic("the server didn't start") }
+  server
+}
+
+fn stop_server(server: exec.Child) {
+  if exec.stop(server, :term, 60s) is not :exited(0) { panic("the server didn't stop cleanly") }
+}
+
+// The names sort in the order of their indexes.
+fn long_name(index: Int) -> Text { index.zero_pad(max_name_size) }
+
+fn check_many_agents(port: net.Port) {
+  replies = tasks.map_index(agent_count, i => {
+    var agent = connect(port)
+    agent.socket.add("CREATE agent-{i}\n")
+    agent.read_line()
+  })
+
+  if replies.sorted() != List.filled_by(agent_count, i => "OK {i + 2}").sorted() {
+    panic("the agents didn't each get a number of their own")
+  }
+}
+
+// Makes as many mounts as the limits allow both members and slaves of the group with number 1.
+fn fill_group(port: net.Port, group: Str) {
+  var agent = connect(port)
+  for command in ["JOIN", "SLAVE"] {
+    for first in 0..max_mounts by 1_000 {
+      agent.socket.add(
+        List.filled_by(1_000, i => "{command} {group} {long_name(first + i)}\n").join("")
+      )
+      for _ in 0..1_000 { agent.expect_line("OK 1") }
+    }
+
+    agent.ask("{command} {group} one-too-many", "ERR full")
+    agent.ask("{command} {group} {long_name(0)}", "OK 1")
+  }
+}
+
+// Together, these listings are more than the server will hold in memory at once.
+fn check_listings(port: net.Port, group: Str, operator_count: Int) {
+  tasks.each_index(operator_count, _ => {
+    var operator = connect(port)
+    operator.ask("WHO 1", "OK live group={group} members={max_mounts} slaves={max_mounts}")
+    for i in 0..max_mounts { operator.expect_line("slave {long_name(i)} group={group}") }
+
+    operator.ask("FREE {group}", "ERR has_members {max_mounts}")
+    for i in 0..max_mounts { operator.expect_line("member {long_name(i)}") }
+  })
+}
+
+fn main() {
+  port = settings.port("PORT") else panic("PORT isn't set")
+  group = "g".repeat(max_name_size)
+
+  first_run = start_server(port)
+  var agent = connect(port)
+  agent.ask("CREATE {group}", "OK 1")
+  check_many_agents(port)
+  fill_group(port, group)
+  _ = exec.stop(first_run, :kill, 10s)
+
+  after_kill = start_server(port)
+  check_listings(port, group, 8)
+  stop_server(after_kill)
+
+  after_shutdown = start_server(port)
+  check_listings(port, group, 1)
+  agent = connect(port)
+  agent.ask("CREATE last", "OK {agent_count + 2}")
+
+  // A line with no ending isn't run, but those before it are answered after the client's shutdown.
+  agent.socket.add("TRACE {long_name(7)}\nFREE last")
+  _ = Net.shutdown(agent.socket)
+  agent.expect_line("OK shared=1 master=1")
+  if agent.socket.next_line(edit agent.lines) { panic("an unfinished line was answered") }
+  stop_server(after_shutdown)
+}
