@@ -32,6 +32,7 @@ pub fn run(folder: Path, serve: concurrent fn() fails error.Error) {
     Engine,
     folder,
     () => State {},
+    config: state_machine.Config<Command> { may_grow },
     execute: (state, command) => execute(edit state.keeper, command),
     look_up: (state, query) => queries.look_up(state.keeper, query),
     serve: serve,
@@ -46,6 +47,14 @@ pub fn submit(take requests: List<Request>) -> List<Reply> {
 
 // Whether the reply may list mounts, and so be large.
 pub fn is_listing(request: Request) -> Bool { request is :execute(:free(_)) | :look_up(:who(_)) }
+
+// When memory is short, only these commands are refused, so that agents can still make room.
+fn may_grow(command: Command) -> Bool {
+  match command {
+    :create(_) | :join(_, _) | :slave(_, _) => true
+    :free(_) | :leave(_, _) | :unslave(_) => false
+  }
+}
 
 pub fn execute(edit keeper: Keeper, command: Command) -> Answer fails Refusal {
   match command {
