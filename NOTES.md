@@ -18,3 +18,23 @@
 4. A group that still has members is never freed, and the refusal lists exactly those members.
 5. A refused request changes nothing.
 6. What an agent was told `OK` about survives a restart, a crash or a power failure.
+
+## Other rules
+- Numbers start at 1.
+- A mount is a member of at most one group, and a slave of at most one. To change either, `LEAVE` or
+  `UNSLAVE` first.
+- Only a live group can get a new slave. Its name can be used again as soon as it's freed, even while
+  its number is held.
+- Groups, members and slaves belong to no connection and never expire. Those of an agent that has gone
+  stay until someone removes them.
+- Listings are sorted by mount, byte by byte.
+- A line may end in LF or CR LF, and be 1,024 bytes long with its ending. A last line with no ending
+  isn't run.
+- 10,000 connections are served at once, and more wait. One is closed after 10 minutes of silence, or
+  after 30 seconds in which it reads none of a waiting reply.
+- `FREE` and `WHO` wait while clients have 128 MB of replies left to read. Other connections' other
+  requests go on.
+- Only memory limits the number of groups and mounts. When it's short, `CREATE`, `JOIN` and `SLAVE` get
+  `ERR unavailable`, and the other requests still work.
+- A shutdown spends up to 4 seconds answering the requests that it has read, and waits longer only for
+  the disk.

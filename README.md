@@ -1,19 +1,58 @@
 # Peer Group Number Keeper
-A TCP server that issues the shared and master numbers of mount peer groups, and keeps them across restarts.
+A TCP server that issues the shared and master numbers of mount peer groups, and keeps them across restarts. A freed number is only reused once no slave names it.
 
     stet build
     tmp/main --listen 127.0.0.1:7400 --data data
 
-## The protocol
-A request is one line of words, and gets one reply. Requests may be sent without waiting, and the replies come in order.
+SIGTERM or Ctrl-C stops it. There's no sign-in, so listen only where agents and operators can reach it. After the first start, set `DATA_THERE=1`, so that a missing data folder is an error and doesn't restart the numbers from 1. After a crash, start and stop the same build once before you upgrade.
 
-| Request | Reply | Refusals |
-|-|-|-|
-| `CREATE group` | `OK number` | `exists number` |
-| `JOIN group mount` | `OK number` | `no_group`, `other_group number`, `full` |
-| `LEAVE group mount` | `OK members-left` | `no_group`, `not_member` |
-| `SLAVE group mount` | `OK number` | `no_group`, `other_master number`, `full` |
-| `UNSLAVE mount` | `OK number held-count` | `not_slave` |
-| `FREE group` | `OK number held-count` | `no_group`, `has_members n` and then n lines of `member mount` |
-| `WHO number` | `OK free`, or `OK live group=G members=M slaves=N` and then N lines of `slave mount`. It's `OK held …` once the group is freed | |
-| `TRACE mount` | `OK shared=number master=number`, with 0 for none | |
+## The protocol
+A request is one line of words. You choose the names of groups and mounts, which are 1 to 255 printable ASCII characters with no spaces. A mount's name has to be unique in the cluster, so include its machine. Here's a session, with each reply to the right of its request:
+
+    CREATE web                 OK 1
+    JOIN web node1:/srv        OK 1
+    SLAVE web node2:/srv       OK 1
+    FREE web                   ERR has_members 1
+                               member node1:/srv
+    LEAVE web node1:/srv       OK 0
+    FREE web                   OK 1 1
+    CREATE logs                OK 2
+    WHO 1                      OK held group=web members=0 slaves=1
+                               slave node2:/srv
+    UNSLAVE node2:/srv         OK 1 0
+    CREATE cache               OK 1
+
+| Request | It does this | `OK` and | `ERR` and |
+|-|-|-|-|
+| `CREATE group` | Creates an empty group | its number | `exists NUMBER` |
+| `JOIN group mount` | Makes the mount a member | the group's number | `no_group`, `other_group NUMBER`, `full` |
+| `LEAVE group mount` | Takes a member out | how many are left | `no_group`, `not_member` |
+| `SLAVE group mount` | Makes the mount a slave of the group | the master's number | `no_group`, `other_master NUMBER`, `full` |
+| `UNSLAVE mount` | Forgets a slave | the number that it named, and how many slaves still do | `not_slave` |
+| `FREE group` | Ends a group that has no members | its number, and how many slaves still hold that | `no_group`, or `has_members N` and N lines of `member MOUNT` |
+| `WHO number` | Says what names a number | `free`, or else `live` or `held` and `group=G members=M slaves=N`, with N lines of `slave MOUNT` | |
+| `TRACE mount` | Says what a mount names | `shared=NUMBER master=NUMBER`, with 0 for none | |
+
+In `WHO`, `held` means that the group was freed and the slaves that follow are what keeps its number. A slave that's also a member of a group has `group=G` after its name. `full` means that the group has 100,000 members, or 100,000 slaves.
+
+Any request may also get one of these:
+- `ERR syntax`: the line isn't a request. The connection is closed, and no later line is run.
+- `ERR unavailable`: the disk or memory is full or failing, and nothing was done.
+- `ERR in_doubt`: it may or may not have been done, as when there's no reply at all. Send it again: a repeated `CREATE` gives the group's number in `exists`, and a repeated `JOIN` or `SLAVE` changes nothing.
+
+You may send requests without waiting, and the replies come in order. Each succeeds or fails by itself, so wait for a `SLAVE`'s `OK` before you send the `FREE` that relies on it.
+
+## What's proved
+These hold for the state in src/keeper.stet, whatever commands or snapshot led to it.
+- No two live groups share a number.
+- A new group gets the smallest number that's neither live nor held, and so never one that a slave names.
+- A number is held exactly while a slave names it, and its held count is the number of those slaves.
+- A live group is freed exactly if it has no members, and the refusal lists exactly those members.
+- A refused command changes nothing, and one that succeeds changes no other group's number and no other mount's group or master.
+- What's found for `WHO` has all the slaves that name the number, and no others.
+
+## What's only tested
+- That each line runs the right command, that the reply is worded correctly, and that `WHO` gives the right names for a freed group and for a slave's own group. These are compared with a plain model.
+- That confirmed commands survive shutdowns, crashes, power failures and disk faults, and that a snapshot restores the same state. A snapshot that contradicts itself stops the server as it loads.
+- The event loop: agents that act at once, with the held counts checked at every step, slow readers, and shutting down.
+- The limits, on the built program: the largest group, and running out of memory.
