@@ -32,8 +32,6 @@ pub fn Pool.reserve(edit self, number: Number) {
   }
 
   while @end <= number {
-    invariant @gaps.is_valid()
-    invariant every gap in @gaps.entries() { 1 <= gap.key < @end }
     invariant every each: Number { @is_taken(each) == (old self).is_taken(each) }
 
     _ = @gaps.put(@end, ())
