@@ -3,6 +3,7 @@ import bytes { Bytes }
 import error
 import tasks
 import server/state_machine
+import ./contract
 import ./keeper { Keeper, Refusal }
 import ./queries { Finding, Query }
 import ./terms { Name, Number }
@@ -57,6 +58,10 @@ fn may_grow(command: Command) -> Bool {
 }
 
 pub fn execute(edit keeper: Keeper, command: Command) -> Answer fails Refusal {
+  claim succeeds == contract.is_allowed(old keeper, command)
+  claim if fails refusal { contract.is_right_refusal(old keeper, command, refusal) }
+  claim if fails { identical(keeper, old keeper) }
+
   match command {
     :create(group) => :number(keeper.create(group))
     :free(group) => {
