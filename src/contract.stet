@@ -1,9 +1,9 @@
 // What each command has to do, as README.md describes it. `engine.execute` is proved against this.
-// It's written from the state's four maps alone, and uses none of the counts or indexes.
+// It's written from the groups, members and slaves alone, and uses none of the counts or indexes.
 import ./engine { Answer, Command }
 import ./keeper { Keeper, Refusal }
 import ./links { links_to }
-import ./terms { Name, Number }
+import ./terms { Name, Number, same_except }
 
 // README.md's limit. It's written out again so that a slip in the code's constant is caught.
 const promised_mounts_per_number = 100_000
@@ -56,5 +56,84 @@ pub spec fn is_right_refusal(keeper: Keeper, command: Command, refusal: Refusal)
       none => refusal is :full
     }
     :unslave(_) => refusal is :not_slave
+  }
+}
+
+// What a command that succeeded does to the state. Everything else stays as it was.
+pub spec fn is_right_change(before: Keeper, command: Command, after: Keeper) -> Bool {
+  match command {
+    :create(group) => {
+      after.groups.get(group) is some(number)
+        and is_smallest_free(before, number)
+        and changes_only_group(before, group, after)
+    }
+    :free(group) => not after.groups.has(group) and changes_only_group(before, group, after)
+    :join(group, mount) => {
+      after.members.numbers.get(mount) == before.groups.get(group)
+        and changes_only_member(before, mount, after)
+    }
+    :leave(_, mount) => {
+      not after.members.numbers.has(mount) and changes_only_member(before, mount, after)
+    }
+    :slave(group, mount) => {
+      after.slaves.numbers.get(mount) == before.groups.get(group)
+        and changes_only_slave(before, mount, after)
+    }
+    :unslave(mount) => {
+      not after.slaves.numbers.has(mount) and changes_only_slave(before, mount, after)
+    }
+  }
+}
+
+spec fn is_smallest_free(keeper: Keeper, number: Number) -> Bool {
+  not keeper.is_in_use(number) and every smaller: Number {
+    if smaller < number { keeper.is_in_use(smaller) }
+  }
+}
+
+spec fn changes_only_group(before: Keeper, group: Name, after: Keeper) -> Bool {
+  same_except(group, before.groups, after.groups)
+    and identical(after.members, before.members)
+    and identical(after.slaves, before.slaves)
+}
+
+spec fn changes_only_member(before: Keeper, mount: Name, after: Keeper) -> Bool {
+  same_except(mount, before.members.numbers, after.members.numbers)
+    and identical(after.groups, before.groups)
+    and identical(after.slaves, before.slaves)
+}
+
+spec fn changes_only_slave(before: Keeper, mount: Name, after: Keeper) -> Bool {
+  same_except(mount, before.slaves.numbers, after.slaves.numbers)
+    and identical(after.groups, before.groups)
+    and identical(after.members, before.members)
+}
+
+// What follows `OK`. A count is of the state that the command left.
+pub spec fn is_right_answer(
+  before: Keeper,
+  command: Command,
+  after: Keeper,
+  answer: Answer,
+) -> Bool {
+  match command {
+    :create(group) | :join(group, _) | :slave(group, _) => {
+      answer is :number(number) and after.groups.get(group) == number
+    }
+    :leave(group, _) => {
+      answer is :members_left(count)
+        and after.groups.get(group) is some(number)
+        and count == links_to(after.members.numbers, number)
+    }
+    :free(group) => {
+      answer is :held_by(number, count)
+        and before.groups.get(group) == number
+        and count == links_to(after.slaves.numbers, number)
+    }
+    :unslave(mount) => {
+      answer is :held_by(number, count)
+        and before.slaves.numbers.get(mount) == number
+        and count == links_to(after.slaves.numbers, number)
+    }
   }
 }

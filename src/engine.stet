@@ -61,6 +61,21 @@ pub fn execute(edit keeper: Keeper, command: Command) -> Answer fails Refusal {
   claim succeeds == contract.is_allowed(old keeper, command)
   claim if fails refusal { contract.is_right_refusal(old keeper, command, refusal) }
   claim if fails { identical(keeper, old keeper) }
+  claim if succeeds { contract.is_right_change(old keeper, command, keeper) }
+  claim if succeeds {
+    contract.is_right_answer(old keeper, command, keeper, result)
+  }
+
+  // **No lost numbers.** A group's number stays its own until that group is freed with no members.
+  claim every group, number in old keeper.groups {
+    keeper.groups.get(group) == number
+      or (command == :free(group) and every _, each in keeper.members.numbers { each != number })
+  }
+
+  // **No false masters.** A held number that isn't live never becomes some group's number.
+  claim every _, master in old keeper.slaves.numbers {
+    if keeper.is_live(master) { (old keeper).is_live(master) }
+  }
 
   match command {
     :create(group) => :number(keeper.create(group))
