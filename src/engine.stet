@@ -77,6 +77,13 @@ pub fn execute(edit keeper: Keeper, command: Command) -> Answer fails Refusal {
     if keeper.is_live(master) { (old keeper).is_live(master) }
   }
 
+  // **Tracing.** Until its own UNSLAVE, a slave leads to the same number and the same group's name.
+  claim every mount, master in old keeper.slaves.numbers {
+    command == :unslave(mount)
+      or (keeper.slaves.numbers.get(mount) == master
+        and keeper.owners.get(master) == (old keeper.owners).get(master))
+  }
+
   match command {
     :create(group) => :number(keeper.create(group))
     :free(group) => {

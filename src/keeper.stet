@@ -32,6 +32,12 @@ pub type Keeper {
   claim every group, number in @groups { @owners.get(number) == group }
   claim every number: Number { @owners.has(number) == @is_in_use(number) }
   claim every number: Number { @pool.is_taken(number) == @owners.has(number) }
+  // **Lasting names.** While a number is live or held, it keeps the name that it was issued under.
+  claim every method {
+    every number, group in old @owners {
+      if @is_in_use(number) { @owners.get(number) == group }
+    }
+  }
 
 pub fn Keeper.new() -> Keeper { Keeper {} }
 
