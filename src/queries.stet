@@ -14,27 +14,51 @@ pub data Usage { group: Name, is_live: Bool, member_count: Size, slaves: List<Sl
 pub data Slave { mount: Name, group: Name? }
 
 pub fn look_up(keeper: Keeper, query: Query) -> Finding {
+  claim match query {
+    :who(number) => if keeper.is_in_use(number) {
+      result is :in_use(found) and describes(keeper, number, found)
+    } else {
+      result is :unused
+    }
+    :trace(mount) => {
+      result is :mount(shared, master)
+        and shared == keeper.members.numbers.get(mount)
+        and master == keeper.slaves.numbers.get(mount)
+    }
+  }
+
   match query {
     :who(number) => :in_use(usage(keeper, number) else return :unused)
     :trace(mount) => :mount(keeper.members.numbers.get(mount), keeper.slaves.numbers.get(mount))
   }
 }
 
+spec fn describes(keeper: Keeper, number: Number, found: Usage) -> Bool {
+  keeper.owners.get(number) == found.group
+    and found.is_live == keeper.is_live(number)
+    and found.is_live == (keeper.groups.get(found.group) == number)
+    and found.member_count == links_to(keeper.members.numbers, number)
+    and lists_slaves(keeper, number, found.slaves)
+    and every slave in found.slaves { has_right_group(keeper, slave) }
+}
+
+// **Explaining a hold.** It lists all the slaves that name the number, and no others.
+spec fn lists_slaves(keeper: Keeper, number: Number, slaves: [Slave]) -> Bool {
+  slaves.size == links_to(keeper.slaves.numbers, number) and every mount: Name {
+    slaves.any(slave => slave.mount == mount) == (keeper.slaves.numbers.get(mount) == number)
+  }
+}
+
+spec fn has_right_group(keeper: Keeper, slave: Slave) -> Bool {
+  match keeper.members.numbers.get(slave.mount) {
+    some(number) => slave.group is some(group) and keeper.groups.get(group) == number
+    none => slave.group is none
+  }
+}
+
 fn usage(keeper: Keeper, number: Number) -> Usage? {
   claim (result is not none) == keeper.is_in_use(number)
-  claim if result is some(found) {
-    found.is_live == keeper.is_live(number)
-      and found.is_live == (keeper.groups.get(found.group) == number)
-      and found.member_count == links_to(keeper.members.numbers, number)
-  }
-
-  // **Explaining a hold.** It lists all the slaves that name the number, and no others.
-  claim if result is some(found) {
-    found.slaves.size == links_to(keeper.slaves.numbers, number) and every mount: Name {
-      found.slaves.any(slave => slave.mount == mount)
-        == (keeper.slaves.numbers.get(mount) == number)
-    }
-  }
+  claim if result is some(found) { describes(keeper, number, found) }
 
   Usage {
     group: try keeper.owners.get(number),
