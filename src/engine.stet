@@ -1,10 +1,12 @@
 // Runs the Keeper as a state machine, which saves each command before it's answered.
 import bytes { Bytes }
 import error
+import sorted
 import tasks
 import server/state_machine
 import ./contract
 import ./keeper { Keeper, Refusal }
+import ./pool
 import ./queries { Finding, Query }
 import ./terms { Name, Number }
 
@@ -58,6 +60,9 @@ fn may_grow(command: Command) -> Bool {
 }
 
 pub fn execute(edit keeper: Keeper, command: Command) -> Answer fails Refusal {
+  // A panic here would end the server. Memory runs out long before either of these can happen.
+  claim never panics except [pool.run_out_of_numbers, sorted.SortedMap.count_one_more]
+
   claim succeeds == contract.is_allowed(old keeper, command)
   claim if fails refusal { contract.is_right_refusal(old keeper, command, refusal) }
   claim if fails { identical(keeper, old keeper) }

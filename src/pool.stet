@@ -35,11 +35,13 @@ pub fn Pool.reserve(edit self, number: Number) {
     invariant every each: Number { @is_taken(each) == (old self).is_taken(each) }
 
     _ = @gaps.put(@end, ())
-    @end += 1
+    @end = @end.checked_add(1) else run_out_of_numbers()
   }
 
   _ = @gaps.remove(number)
 }
+
+pub fn run_out_of_numbers() -> never { panic("every number has been issued") }
 
 pub fn Pool.release(edit self, number: Number) {
   claim every each: Number {

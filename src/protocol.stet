@@ -11,6 +11,8 @@ pub const max_line_size = 1_024
 pub const syntax_error = "ERR syntax\n"
 
 pub fn parse(line: [u8]) -> Request? {
+  claim never panics
+
   match (try line.utf8()).words().list() {
     ["CREATE", group] => :execute(:create(try Name.of(group)))
     ["FREE", group] => :execute(:free(try Name.of(group)))
@@ -25,6 +27,8 @@ pub fn parse(line: [u8]) -> Request? {
 }
 
 pub fn format(reply: Reply) -> Text {
+  claim never panics
+
   match reply {
     :answered(answer) => format_answer(answer)
     :refused(refusal) => format_refusal(refusal)

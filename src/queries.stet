@@ -14,6 +14,7 @@ pub data Usage { group: Name, is_live: Bool, member_count: Size, slaves: List<Sl
 pub data Slave { mount: Name, group: Name? }
 
 pub fn look_up(keeper: Keeper, query: Query) -> Finding {
+  claim never panics
   claim match query {
     :who(number) => if keeper.is_in_use(number) {
       result is :in_use(found) and describes(keeper, number, found)
