@@ -37,9 +37,14 @@ fn save_group(keeper: Keeper, group: Name, number: Number, save: fn(take Snapsho
   for mount in keeper.slaves.list(number) { save(:slave(group, mount)) }
 }
 
+data Contradiction {}
+
 fn restore_row(edit keeper: Keeper, row: SnapshotRow) {
   match row {
-    :group(group, number) => keeper.create_with_number(group, number)
+    :group(group, number) => {
+      if keeper.groups.has(group) or keeper.owners.has(number) { fail Contradiction {} }
+      keeper.create_with_number(group, number)
+    }
     :member(group, mount) => _ = keeper.join(group, mount)
     :slave(group, mount) => _ = keeper.add_slave(group, mount)
     :freed(group) => _ = keeper.free(group)

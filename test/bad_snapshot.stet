@@ -1,0 +1,95 @@
+// Starts the built server on snapshots whose rows contradict each other. It stops by a panic, which
+// a simulation can't play. This runs in an empty folder, with the program's path in PROGRAM.
+import bytes { Bytes }
+import exec
+import server/state_machine
+
+// This has the layout of SnapshotRow in src/snapshot.stet.
+type ForgedRow =
+  | group(group: Text, number: Int)
+  | member(group: Text, mount: Text)
+  | slave(group: Text, mount: Text)
+  | freed(group: Text)
+
+ForgedRow is Bytes
+
+// A state that's saved as any rows at all, and takes no commands.
+type Forgery { rows: List<ForgedRow> }
+type Nothing = nothing
+
+Nothing is Bytes
+
+Forgery is state_machine.InRows {
+  Row = ForgedRow
+
+  fn each_row(self, save: fn(take ForgedRow)) {
+    for row in @rows { save(row) }
+  }
+
+  fn restore(edit self, row: ForgedRow) { @rows.push(row) }
+}
+
+shared port Forger = state_machine.Machine<Forgery, Nothing, Nothing, Nothing, Nothing, Nothing>
+
+fn save_snapshot(folder: Path, rows: [ForgedRow]) {
+  with Forger = state_machine.new() {
+    state_machine.run(
+      Forger,
+      folder,
+      () => Forgery { rows },
+      execute: (_, _) => :nothing,
+      look_up: (_, _) => :nothing,
+      serve: () => {},
+    )
+  }
+}
+
+const sound_rows: List<ForgedRow> = [
+  :group("gone", 3),
+  :slave("gone", "s"),
+  :freed("gone"),
+  :group("red", 1),
+  :member("red", "m"),
+  :group("green", 4),
+]
+
+const contradictions: List<ForgedRow> = [
+  :group("red", 2),       // a name that's live
+  :group("blue", 1),      // a number that's live
+  :group("blue", 3),      // a number that's held
+  :member("gone", "x"),   // a member of a freed group
+  :member("green", "m"),  // a member of two groups
+  :slave("blue", "x"),    // a slave of no group
+  :slave("red", "s"),     // a slave of two masters
+  :freed("red"),          // a freed group that has members
+  :freed("gone"),         // a group that's freed twice
+]
+
+fn server_on(folder: Path) -> exec.Command {
+  program = Env.get("PROGRAM") else panic("PROGRAM isn't set")
+  exec.any_program(program, ["--listen", "127.0.0.1:0", "--data", "{folder}"])
+}
+
+// This shows that it's the added row that stops the server, and not the way that it's forged.
+fn check_sound_snapshot() {
+  save_snapshot("sound", sound_rows)
+  :started(server) = exec.start(server_on("sound"), exec.Start { output: :pipe, error: :inherit })
+    else panic("the server didn't start")
+  if Exec.stream(server, :output)?.next() is none { panic("a sound snapshot wasn't loaded") }
+  if exec.stop(server, :term, 60s) is not :exited(0) { panic("the server didn't stop cleanly") }
+}
+
+fn check_contradiction(folder: Path, row: ForgedRow) {
+  save_snapshot(folder, sound_rows + [row])
+  result = exec.run(server_on(folder), timeout: 30s) catch e { e.result }
+  if not result.unchecked_output.is_empty() { panic("the server listened in spite of {row}") }
+  if result.status is not :exited(101)
+      or not result.error.contains("rows don't contradict each other") {
+    panic("the server didn't say why it stopped at {row}")
+  }
+}
+
+fn main() {
+  check_sound_snapshot()
+  for index, row in contradictions { check_contradiction("bad-{index}", row) }
+}
