@@ -29,6 +29,8 @@ pub type Keeper {
   }
   // **No orphans.** Every member's group is live.
   claim every _, number in @members.numbers { @is_live(number) }
+  claim every number: Number { links_to(@members.numbers, number) <= max_mounts_per_number }
+  claim every number: Number { links_to(@slaves.numbers, number) <= max_mounts_per_number }
   claim every group, number in @groups { @owners.get(number) == group }
   claim every number: Number { @owners.has(number) == @is_in_use(number) }
   claim every number: Number { @pool.is_taken(number) == @owners.has(number) }
