@@ -1,5 +1,5 @@
 // Runs the Keeper as a state machine, which saves each command before it's answered.
-part snapshot
+part snapshot, image
 
 import bytes { Bytes }
 import error
@@ -8,9 +8,10 @@ import tasks
 import server/state_machine
 import ./contract
 import ./keeper { Keeper, Refusal }
+import ./links { links_to }
 import ./pool
 import ./queries { Finding, Query }
-import ./terms { Name, Number }
+import ./terms { Name, Number, max_mounts_per_number }
 
 pub type Command =
   | create(group: Name)
