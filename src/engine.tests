@@ -1,3 +1,4 @@
+import random
 import ./model { Model, Step }
 import ./protocol
 
@@ -21,10 +22,46 @@ fn through_snapshot(state: State) -> State {
 test "every reply agrees with the model, with snapshots at any point" (steps: List<(Step, Bool)>) {
   var state = State {}, expected = Model.new()
   for (step, takes_snapshot) in steps {
-    expect reply_to(edit state, step.line()) == expected.apply(step)
+    expect reply_to(edit state, step.line()) == expected.apply(step.line())
     if takes_snapshot { state = through_snapshot(state) }
     expect model.all_queries().map(line => reply_to(edit state, line)) == expected.all_findings()
   }
+}
+
+// Many of these names begin with others, which tries the order of listings too.
+fn random_line(edit rng: random.Rng) -> Text {
+  group = "g{rng.below(25)}"
+  index = rng.below(40)
+  home = "g{index % 10}"  // A mount keeps to one group, so that a LEAVE often finds it there.
+  mount = "m{index}{if rng.below(4) == 0 { "!" } else { "" }}"
+  match rng.below(10) {
+    0 | 1 => "CREATE {group}"
+    2 | 3 => "FREE {group}"
+    4 => "JOIN {home} {mount}"
+    5 | 6 => "LEAVE {home} {mount}"
+    7 | 8 => "SLAVE {group} {mount}"
+    else => "UNSLAVE {mount}"
+  }
+}
+
+test "long runs with many groups and mounts agree with the model, across snapshots" {
+  var rng = random.new(each(1..=4)), state = State {}, expected = Model.new()
+  var held_numbers = 0
+  for _ in 0..10 {
+    for _ in 0..150 {
+      line = random_line(edit rng)
+      expect reply_to(edit state, line) == expected.apply(line)
+    }
+
+    state = through_snapshot(state)
+    for number in 1..=110 {  // The 25 groups and 80 mounts can't use more.
+      reply = reply_to(edit state, "WHO {number}")
+      expect reply == expected.apply("WHO {number}")
+      if reply.starts_with("OK held") { held_numbers += 1 }
+    }
+  }
+
+  expect held_numbers > 50  // The run isn't so busy, or so quiet, that few numbers are held.
 }
 
 test "a snapshot keeps held numbers apart from a live group of the same name" {

@@ -303,7 +303,7 @@ test "the server agrees with the model across restarts" (lifetimes: Lifetimes) {
     for index, (steps, stop) in lifetimes {
       if not steps.is_empty() {
         replies = send("agent-{index}", steps.map(step => step.line()).join("\n"))
-        expect replies == steps.map(step => expected.apply(step)).join("\n")
+        expect replies == steps.map(step => expected.apply(step.line())).join("\n")
       }
 
       match stop {
@@ -330,12 +330,12 @@ test "whatever fails, a command happens whole or not at all, and as its reply sa
       :slave(:green, :m2),
       :free(:red),
     ] {
-      expect send("agent", step.line()) == before.apply(step)
+      expect send("agent", step.line()) == before.apply(step.line())
     }
 
     step = each(Step.create(:blue), Step.unslave(:m1), Step.free(:green))
     var after = copy before
-    confirmation = after.apply(step)
+    confirmation = after.apply(step.line())
     reply = simulate(() => {
       reply = send("agent", step.line())
       send_sigterm()  // This takes a snapshot, so that the faults hit that too.

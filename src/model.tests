@@ -32,100 +32,103 @@ pub fn all_queries() -> List<Text> {
   List.filled_by(max_number, i => "WHO {i + 1}") + Mount.all.map(mount => "TRACE {mount.name}")
 }
 
-data LiveGroup { group: Group, number: Int }
-data Member { mount: Mount, group: Group }
-data Slave { mount: Mount, master: Int, master_group: Group }
+data LiveGroup { group: Text, number: Int }
+data Member { mount: Text, group: Text }
+data Slave { mount: Text, master: Int, master_group: Text }
 
 pub type Model { live: List<LiveGroup> = [], members: List<Member> = [], slaves: List<Slave> = [] }
 
 pub fn Model.new() -> Model { Model {} }
 
-fn Model.number_of(self, group: Group) -> Int? {
+fn Model.number_of(self, group: Str) -> Int? {
   @live.first_where(each => each.group == group)?.number
 }
 
-fn Model.group_of(self, mount: Mount) -> Group? {
+fn Model.group_of(self, mount: Str) -> Text? {
   @members.first_where(each => each.mount == mount)?.group
 }
 
-fn Model.master_of(self, mount: Mount) -> Int? {
+fn Model.master_of(self, mount: Str) -> Int? {
   @slaves.first_where(each => each.mount == mount)?.master
 }
 
-fn Model.members_of(self, group: Group) -> List<Mount> {
-  Mount.all.filter(mount => @group_of(mount) == group)
+fn Model.members_of(self, group: Str) -> List<Text> {
+  @members.filter(each => each.group == group).map(each => each.mount).sorted()
 }
 
-fn Model.slaves_of(self, number: Int) -> List<Mount> {
-  Mount.all.filter(mount => @master_of(mount) == number)
+fn Model.slaves_of(self, number: Int) -> List<Text> {
+  @slaves.filter(each => each.master == number).map(each => each.mount).sorted()
 }
 
-// Takes a step, and returns its reply without the last line ending.
-pub fn Model.apply(edit self, step: Step) -> Text {
-  match step {
-    :create(group) => {
+// Runs a request with any names in it, and returns its reply without the last line ending.
+pub fn Model.apply(edit self, line: Str) -> Text {
+  match line.words().list() {
+    ["CREATE", group] => {
       if @number_of(group) is some(number) { return "ERR exists {number}" }
       var number = 1
       while @live.any(each => each.number == number) or @slaves_of(number).size > 0 { number += 1 }
       @live.push(LiveGroup { group, number })
       "OK {number}"
     }
-    :free(group) => {
+    ["FREE", group] => {
       number = @number_of(group) else return "ERR no_group"
-      lines = @members_of(group).map(mount => "\nmember {mount.name}")
+      lines = @members_of(group).map(mount => "\nmember {mount}")
       if lines.size > 0 { return "ERR has_members {lines.size}{lines.join("")}" }
       @live.retain(each => each.group != group)
       "OK {number} {@slaves_of(number).size}"
     }
-    :join(group, mount) => {
+    ["JOIN", group, mount] => {
       number = @number_of(group) else return "ERR no_group"
-      current = @group_of(mount) else group
+      current = @group_of(mount) else Text(group)
       if current != group { return "ERR other_group {@number_of(current) else 0}" }
       @members.push_unique(Member { mount, group })
       "OK {number}"
     }
-    :leave(group, mount) => {
+    ["LEAVE", group, mount] => {
       if @number_of(group) is none { return "ERR no_group" }
       if @group_of(mount) != group { return "ERR not_member" }
       @members.retain(each => each.mount != mount)
       "OK {@members_of(group).size}"
     }
-    :slave(group, mount) => {
+    ["SLAVE", group, mount] => {
       number = @number_of(group) else return "ERR no_group"
       current = @master_of(mount) else number
       if current != number { return "ERR other_master {current}" }
       @slaves.push_unique(Slave { mount, master: number, master_group: group })
       "OK {number}"
     }
-    :unslave(mount) => {
+    ["UNSLAVE", mount] => {
       number = @master_of(mount) else return "ERR not_slave"
       @slaves.retain(each => each.mount != mount)
       "OK {number} {@slaves_of(number).size}"
     }
+    ["WHO", number] => @who(number.to_int() else panic("WHO takes a number"))
+    ["TRACE", mount] => @trace_mount(mount)
+    else => panic("the test's lines are requests")
   }
 }
 
 // The replies to `all_queries`.
 pub fn Model.all_findings(self) -> List<Text> {
-  List.filled_by(max_number, i => @who(i + 1)) + Mount.all.map(mount => @trace_mount(mount))
+  List.filled_by(max_number, i => @who(i + 1)) + Mount.all.map(mount => @trace_mount(mount.name))
 }
 
 fn Model.who(self, number: Int) -> Text {
   lines = @slaves_of(number).map(mount => match @group_of(mount) {
-    some(group) => "\nslave {mount.name} group={group.name}"
-    none => "\nslave {mount.name}"
+    some(group) => "\nslave {mount} group={group}"
+    none => "\nslave {mount}"
   })
 
   slaves = "slaves={lines.size}{lines.join("")}"
   if @live.first_where(each => each.number == number) is some(found) {
-    return "OK live group={found.group.name} members={@members_of(found.group).size} {slaves}"
+    return "OK live group={found.group} members={@members_of(found.group).size} {slaves}"
   }
 
   slave = @slaves.first_where(each => each.master == number) else return "OK free"
-  "OK held group={slave.master_group.name} members=0 {slaves}"
+  "OK held group={slave.master_group} members=0 {slaves}"
 }
 
-fn Model.trace_mount(self, mount: Mount) -> Text {
+fn Model.trace_mount(self, mount: Str) -> Text {
   shared = if @group_of(mount) is some(group) { @number_of(group) } else { none }
   "OK shared={shared else 0} master={@master_of(mount) else 0}"
 }
