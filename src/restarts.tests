@@ -1,0 +1,93 @@
+// Several agents act at once on the real main, while it's stopped and started under them.
+import concurrency_check { Timing }
+import sim
+import tasks
+import server/scenarios {
+  close, kill, power_loss, send_sigterm, set_disk_fault, start, wait, write_bytes,
+}
+import ./main
+import ./model { Model, Step }
+
+with scenarios
+
+type Exchange = concurrency_check.Call<Text, Text>
+type Stop = shutdown | crash | power_failure
+type Steps = List<Step> where it.size <= 4
+
+// Returns none if there's no reply. The agent's next request is then on a new connection.
+fn ask(agent: Str, line: Str) -> Text? {
+  reply = write_bytes(agent, "{line}\n", 10s)
+  text = reply.bytes().utf8_lossy().trim_end()
+  if text.is_empty() or reply.is_closed() {
+    close(agent)
+    wait(5s)  // The server is back by then.
+  }
+
+  if text.is_empty() { none } else { text }
+}
+
+fn run_agent(agent: Str, lines: [Text]) -> List<Exchange> {
+  lines.map(line => {
+    concurrency_check.call_or_unknown(
+      line,
+      Timing { gaps: [0s, 20ms, 70ms] },
+      each => ask(agent, each),
+    )
+  })
+}
+
+fn doubts(exchanges: [Exchange]) -> Int { exchanges.count(each => each.result is none) }
+
+fn restart(stop: Stop) {
+  match stop {
+    :shutdown => send_sigterm()
+    :crash => kill()
+    :power_failure => power_loss()
+  }
+
+  start([])
+}
+
+// Between them, these race a JOIN, a LEAVE, a SLAVE and an UNSLAVE against a FREE and a CREATE.
+const openings: List<List<Text>> = [
+  ["JOIN red m1", "SLAVE green m1", "LEAVE red m1", "FREE red"],
+  ["FREE red", "CREATE blue", "JOIN blue m1", "UNSLAVE m3"],
+  ["LEAVE green m2", "FREE green", "CREATE red", "JOIN red m2"],
+]
+
+test "agents that act at once across a restart get replies that one order of requests explains" (
+  first: Steps,
+  second: Steps,
+  third: Steps,
+  stop: Stop,
+) {
+  scenarios.run(main.main, settings: ["--listen", "127.0.0.1:8090"], () => {
+    setup = run_agent("setup", ["CREATE red", "CREATE green", "JOIN green m2", "SLAVE red m3"])
+    set_disk_fault(:slow(30ms))  // The restart then often finds a command that's being saved.
+    scripts = [first, second, third]
+    (agents, _) = tasks.all(
+      () => tasks.map_index(3, i => {
+        run_agent("agent-{i}", openings[i] + scripts[i].map(step => step.line()))
+      }),
+      () => {
+        wait(1ms * Sim.below(700))
+        restart(stop)
+      },
+    )
+
+    // Nothing that an agent was told may be lost.
+    restart(:power_failure)
+    findings = run_agent("operator", model.all_queries())
+
+    // A request with no reply fits any order, so a server that said nothing would pass below.
+    expect doubts(setup) == 0 and doubts(findings) == 0
+    expect agents.all(agent => doubts(agent) <= 1)
+
+    exchanges = concurrency_check.merge([setup, findings] + agents)
+    expect concurrency_check.find_violation(
+      Model.new(),
+      exchanges,
+      (edit expected, exchange) => expected.apply(exchange.request) == exchange.result,
+    ) is none
+  })
+}
