@@ -9,16 +9,30 @@ import ./queries
 
 const server_port: net.Port = 7400
 const agent_count = 3
+const step_time = 10ms  // how long an agent takes between requests
 
 // One live group of each name, and a held number for each agent's mount, can use this many.
 const max_number = 6
 
-// What an agent was told when its mount became a slave.
-data Belief { master: Int, group: Text }
+// What an agent was told when its mount became a slave or a member.
+data Belief { number: Int, group: Text }
 
-shared port Cluster = ClusterState { apply, believe, forget, has_right_counts, has_right_masters }
+shared port Cluster = ClusterState {
+  apply,
+  believe,
+  forget,
+  believe_member,
+  forget_member,
+  has_right_counts,
+  has_right_masters,
+  has_right_members,
+}
 
-type ClusterState { keeper: Keeper = Keeper.new(), beliefs: Map<Text, Belief> = Map() }
+type ClusterState {
+  keeper: Keeper = Keeper.new(),
+  beliefs: Map<Text, Belief> = Map(),
+  memberships: Map<Text, Belief> = Map(),
+}
 
 fn ClusterState.apply(edit self, request: Request) -> Reply {
   match request {
@@ -32,6 +46,12 @@ fn ClusterState.apply(edit self, request: Request) -> Reply {
 fn ClusterState.believe(edit self, mount: Str, belief: Belief) { @beliefs[mount] = belief }
 
 fn ClusterState.forget(edit self, mount: Str) { _ = @beliefs.swap_remove(mount) }
+
+fn ClusterState.believe_member(edit self, mount: Str, belief: Belief) {
+  @memberships[mount] = belief
+}
+
+fn ClusterState.forget_member(edit self, mount: Str) { _ = @memberships.swap_remove(mount) }
 
 // Each number's held count is the number of slaves that name it, and it's in use only if that's
 // over 0 or a live group has it.
@@ -49,9 +69,17 @@ fn ClusterState.has_right_counts(self) -> Bool {
 // The number that an agent recorded still leads to the group that it chose.
 fn ClusterState.has_right_masters(self) -> Bool {
   @beliefs.all((mount, belief) => {
-    queries.look_up(@keeper, :who(belief.master)) is :in_use(usage)
+    queries.look_up(@keeper, :who(belief.number)) is :in_use(usage)
       and usage.group == belief.group
       and usage.slaves.any(slave => slave.mount == mount)
+  })
+}
+
+// A group that an agent has joined stays live, with the number that the agent recorded.
+fn ClusterState.has_right_members(self) -> Bool {
+  @memberships.all((mount, belief) => {
+    @keeper.groups.any((group, number) => group == belief.group and number == belief.number)
+      and @keeper.members.numbers.any((each, number) => each == mount and number == belief.number)
   })
 }
 
@@ -62,24 +90,55 @@ type Agent {
 
 data Disconnected {}
 
-// Sends a request whose reply is one line, and returns that line's words.
-fn Agent.ask(edit self, request: Str) -> List<Text> {
-  @socket.add("{request}\n")
+fn connect() -> Agent { Agent { socket: net.connect("127.0.0.1", server_port) } }
+
+// Waits until a server that's restarting is back.
+fn reconnect() -> Agent {
+  _ = tasks.sleep(10s)
+  connect()
+}
+
+fn Agent.read_words(edit self) -> List<Text> {
   if not @socket.next_line(edit @lines) { fail Disconnected {} }
   @lines.line().utf8_lossy().words().map(word => Text(word))
 }
 
-// Takes a mount through its life as a slave, once for each group, while other agents create and
-// free the same groups.
+fn Agent.ask_once(edit self, request: Str) -> List<Text> {
+  @socket.add("{request}\n")
+  words = @read_words()
+  if words is ["ERR", "has_members", count] {
+    for _ in 0..(count.to_int() else panic("a count is a number")) { _ = @read_words() }
+  }
+
+  words
+}
+
+// Returns the words of the reply's first line. If there's no reply, it sends the request once more.
+fn Agent.ask(edit self, request: Str) -> List<Text> {
+  _ = tasks.sleep(step_time)
+  @ask_once(request) catch _ {
+    self = reconnect()
+    @ask_once(request)
+  }
+}
+
+// Asks for a mount to be linked to a group, and returns what to believe if it is.
+fn Agent.link(edit self, command: Str, group: Group, mount: Str) -> Belief? {
+  ["OK", number] = @ask("{command} {group.name} {mount}") else return none
+  Belief { number: number.to_int() else panic("a group has a number"), group: group.name }
+}
+
+// Takes a mount through its life as a member and a slave, once for each group, while other agents
+// create, join and free the same groups.
 fn run_agent(mount: Str, groups: [Group]) {
-  var agent = Agent { socket: net.connect("127.0.0.1", server_port) }
+  var agent = connect() catch _ { reconnect() }
   for group in groups {
     _ = agent.ask("CREATE {group.name}")
-    if agent.ask("SLAVE {group.name} {mount}") is ["OK", number] {
-      master = number.to_int() else panic("a master is a number")
-      Cluster.believe(mount, Belief { master, group: group.name })
-    }
+    if agent.link("JOIN", group, mount) is some(belief) { Cluster.believe_member(mount, belief) }
+    if agent.link("SLAVE", group, mount) is some(belief) { Cluster.believe(mount, belief) }
 
+    Cluster.forget_member(mount)
+    _ = agent.ask("LEAVE {group.name} {mount}")
     _ = agent.ask("FREE {group.name}")
     _ = agent.ask("CREATE {sim.one_of(Group.all).name}")
     Cluster.forget(mount)
@@ -87,11 +146,26 @@ fn run_agent(mount: Str, groups: [Group]) {
   }
 }
 
-test "held counts are right at every step, while agents act at once"
+fn serve_cluster(listener: net.Conn) {
+  serve(listener, requests => requests.map(request => Cluster.apply(request)))
+}
+
+// Shuts down once while the agents are busy, and starts again. restarts.tests has the disk too.
+fn serve_with_restart(listener: net.Conn) {
+  tasks.cancel_when(
+    () => serve_cluster(listener),
+    () => { _ = tasks.sleep(step_time * (2 + Sim.below(10))) },
+  )
+  serve_cluster(net.listen("127.0.0.1", server_port) catch _ { return })
+}
+
+test "held counts are right at every step, while agents act at once and meet a restart"
     with fake_net, Cluster = ClusterState {} {
   listener = net.listen("127.0.0.1", server_port)
   finished = always(
-    () => Cluster.has_right_counts() and Cluster.has_right_masters(),
+    () => Cluster.has_right_counts()
+      and Cluster.has_right_masters()
+      and Cluster.has_right_members(),
     () => simulate(() => {
       var finished = List<Bool>()
       _ = tasks.race(
@@ -104,7 +178,7 @@ test "held counts are right at every step, while agents act at once"
             true
           })
         },
-        () => serve(listener, requests => requests.map(request => Cluster.apply(request))),
+        () => serve_with_restart(listener),
       )
       finished
     }),
