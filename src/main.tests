@@ -1,8 +1,8 @@
 // These tests run the real main on a simulated network, disk and clock.
 import tasks
 import server/scenarios {
-  checkpoint, close, kill, power_loss, send_sigterm, set_disk_fault, start, wait, write_bytes,
-  write_bytes_until,
+  checkpoint, close, kill, power_loss, run_command, send_sigterm, set_disk_fault, start, wait,
+  write_bytes, write_bytes_until,
 }
 import ./model { Model, Step }
 
@@ -169,6 +169,31 @@ test "a request may arrive in pieces, and end in CR LF" {
   })
 }
 
+test "a line may be 1,024 bytes long with its ending, and no longer" {
+  with_server(() => {
+    ending = each("\n", "\r\n")
+    longest = "CREATE red".pad_end(1_024 - ending.size) + ending
+    expect write_bytes("a", longest, 1s).bytes() == "OK 1\n"
+
+    reply = write_bytes("a", "FREE red".pad_end(1_025 - ending.size) + ending, 1s)
+    expect reply.bytes() == "ERR syntax\n" and reply.is_closed()
+    expect send("b", "CREATE red") == "ERR exists 1"
+  })
+}
+
+test "a connection is closed after 10 minutes of silence, and what it made stays" {
+  with_server(() => {
+    expect send("a", "CREATE red") == "OK 1"
+    wait(9m + 55s)
+    expect send("a", "JOIN red m") == "OK 1"  // The 10 minutes start again.
+    wait(9m + 55s)
+    expect not write_bytes("a", "", 1s).is_closed()
+    wait(5s)
+    expect write_bytes("a", "", 1s).is_closed()
+    expect send("b", "TRACE m") == "OK shared=1 master=0"
+  })
+}
+
 // Creates the group "big", whose listing takes several write buffers. Returns that listing.
 fn create_big_group() -> Text {
   mounts = List.filled_by(600, i => "{i.zero_pad(3)}{"x".repeat(250)}")
@@ -208,6 +233,18 @@ test "a client that stops reading is disconnected, and its later requests aren't
     wait(2m)
     expect write_bytes("stuck", "", 10s).is_closed()
     expect send("quick", "WHO 2") == "OK free"
+  })
+}
+
+test "a client may leave a reply unread for 30 seconds" {
+  with_server(() => {
+    listing = create_big_group()
+    (pause, is_kept) = each((29s, true), (31s, false))
+    first_part = write_bytes("slow", "FREE big\n".repeat(6), 0s).bytes()
+    wait(pause)
+    rest = write_bytes("slow", "", 10s)
+    expect rest.is_closed() == not is_kept
+    expect (first_part + rest.bytes() == listing.repeat(6)) == is_kept
   })
 }
 
@@ -287,6 +324,31 @@ test "an agent is told when a failing disk leaves its command in doubt" {
     expect send("a", "CREATE red") == "OK 1"
     set_disk_fault(:error)
     expect write_bytes("a", "CREATE green\n", 1m).bytes() == "ERR in_doubt\n"
+  })
+}
+
+// ## Starting
+
+test "with DATA_THERE=1, a missing data folder doesn't restart the numbers from 1" {
+  with_server(() => {
+    expect send("a", "CREATE red") == "OK 1"
+    send_sigterm()
+
+    refused = run_command("DATA_THERE=1 --listen 127.0.0.1:8090 --data elsewhere")
+    expect refused.exit_code == 2 and refused.stdout == ""
+    expect refused.stderr.contains("DATA_THERE")
+
+    start(["DATA_THERE=1"])
+    expect send("b", "CREATE green") == "OK 2"
+  })
+}
+
+test "a second server can't issue numbers from the same data" {
+  with_server(() => {
+    expect send("a", "CREATE red") == "OK 1"
+    refused = run_command("--listen 127.0.0.1:7400")
+    expect refused.exit_code == 3 and refused.stdout == ""
+    expect send("a", "CREATE green") == "OK 2"
   })
 }
 
