@@ -19,6 +19,7 @@ ask() {
 }
 
 ask "CREATE red" "OK 1"
+ask "JOIN red mount" "OK 1"
 ask "SLAVE red mount" "OK 1"
 
 for ((first = 0; ; first += 1000)); do
@@ -29,6 +30,12 @@ for ((first = 0; ; first += 1000)); do
 done
 
 [ "$reply" = "ERR unavailable" ]
+ask "CREATE green" "ERR unavailable"
+ask "JOIN red other" "ERR unavailable"
+ask "SLAVE red other" "ERR unavailable"
+ask "TRACE other" "OK shared=0 master=0"
+
+ask "LEAVE red mount" "OK 0"
 ask "FREE red" "OK 1 1"
 ask "UNSLAVE mount" "OK 1 0"
 ask "WHO 1" "OK free"

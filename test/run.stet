@@ -86,6 +86,41 @@ fn check_listings(port: net.Port, group: Str, operator_count: Int) {
   })
 }
 
+// Returns an operator who has asked for the group's 52 MB listing, and reads only its first line.
+fn stalled_operator(port: net.Port, group: Str) -> Client {
+  var operator = connect(port)
+  operator.ask("WHO 1", "OK live group={group} members={max_mounts} slaves={max_mounts}")
+  operator
+}
+
+// The third stalled operator takes the unread replies past 128 MB.
+fn check_waiting_listings(port: net.Port, group: Str) {
+  var stalled = List.filled_by(3, _ => stalled_operator(port, group))
+  var waiting = connect(port), other = connect(port)
+  number = agent_count + 2
+  waiting.ask("CREATE spare", "OK {number}")
+  waiting.socket.add("FREE spare\nJOIN spare late\n")
+  _ = tasks.sleep(500ms)
+
+  // The FREE hasn't been run, and nor has the request behind it, but everyone else's go on.
+  other.ask("CREATE spare", "ERR exists {number}")
+  other.ask("TRACE late", "OK shared=0 master=0")
+  other.ask("SLAVE spare early", "OK {number}")
+
+  // The wait ends when an operator reads its listing.
+  for i in 0..max_mounts { stalled[0].expect_line("slave {long_name(i)} group={group}") }
+  waiting.expect_line("OK {number} 1")
+  waiting.expect_line("ERR no_group")
+
+  // It also ends when one hangs up.
+  stalled.push(stalled_operator(port, group))
+  waiting.socket.add("WHO {number}\n")
+  _ = tasks.sleep(500ms)
+  other.ask("UNSLAVE early", "OK {number} 0")
+  _ = stalled.pop()
+  waiting.expect_line("OK free")
+}
+
 fn main() {
   port = settings.port("PORT") else panic("PORT isn't set")
   group = "g".repeat(max_name_size)
@@ -103,6 +138,7 @@ fn main() {
 
   after_shutdown = start_server(port)
   check_listings(port, group, 1)
+  check_waiting_listings(port, group)
   agent = connect(port)
   agent.ask("CREATE last", "OK {agent_count + 2}")
 
