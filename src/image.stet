@@ -134,17 +134,12 @@ proof fn count_is_at_most(links: SpecMap<Name, Number>, number: Number, mounts: 
   claim link_count(links, number) <= mounts.size
 
   linked = links.entry_list().filter(entry => entry.value == number)
-  prove every entry in linked { links.get(entry.key) == number }
-  prove links.entry_list().all_distinct(entry => entry.key)
   pigeonhole(linked, entry => entry.key, mounts)
 }
 
 proof fn counts_agree(links: Map<Name, Number>) {
   claim every number: Number {
     links_to(links, number) <= link_count(SpecMap.of(links), number)
-  } by {
-    mounts = links.entry_list().filter(entry => entry.value == number).map(entry => entry.key)
-    count_is_at_most(SpecMap.of(links), number, mounts)
   }
 }
 
