@@ -30,10 +30,10 @@
 - Listings are sorted by mount, byte by byte.
 - A line may end in LF or CR LF, and be 1,024 bytes long with its ending. A last line with no ending
   isn't run.
-- 10,000 connections are served at once, and more wait. One is closed after 10 minutes of silence, or
-  after 30 seconds in which it reads none of a waiting reply.
-- `FREE` and `WHO` wait while clients have 128 MB of replies left to read. Other connections' other
-  requests go on.
+- 10,000 connections are served at once, if the hard limit on open files allows, and more wait. One is
+  closed after 10 minutes of silence, or after 30 seconds in which it reads none of a waiting reply.
+- `FREE` and `WHO` wait while the replies that clients haven't finished reading come to 128 MB, each
+  counted whole. Other connections' other requests go on.
 - Only memory limits the number of groups and mounts. When it's short, `CREATE`, `JOIN` and `SLAVE` get
   `ERR unavailable`, and the other requests still work.
 - A shutdown spends up to 4 seconds answering the requests that it has read, and waits longer only for

@@ -43,16 +43,26 @@ Any request may also get one of these:
 You may send requests without waiting, and the replies come in order. Each succeeds or fails by itself, so wait for a `SLAVE`'s `OK` before you send the `FREE` that relies on it.
 
 ## What's proved
-These hold for the state in src/keeper.stet, whatever commands or snapshot led to it.
-- No two live groups share a number.
+These hold for any number of groups and mounts, whatever commands or snapshot led to the state.
+- No two live groups share a number, and a group keeps its number until it's freed.
 - A new group gets the smallest number that's neither live nor held, and so never one that a slave names.
-- A number is held exactly while a slave names it, and its held count is the number of those slaves.
+- A number is held exactly while a slave names it. Its held count is the number of those slaves, and that's the count that `FREE` and `UNSLAVE` answer with.
+- A held number keeps the name of the group that it was issued to. Until its own `UNSLAVE`, a slave leads to the same number and name.
 - A live group is freed exactly if it has no members, and the refusal lists exactly those members.
+- Each command succeeds just when it should, and answers with the numbers in the table above. Otherwise it gives the right refusal, with the right number in `exists`, `other_group` or `other_master`. src/contract.stet spells these out.
 - A refused command changes nothing, and one that succeeds changes no other group's number and no other mount's group or master.
-- What's found for `WHO` has all the slaves that name the number, and no others.
+- `WHO` finds the right group, its count of members, and just the slaves that name the number, each with its own group. `TRACE` finds the mount's group and master.
+- The rows of a snapshot never contradict each other. Restoring them in order gives the same groups, numbers, held names, members and slaves.
+- Parsing a line, running it and wording its reply never panic, unless memory or the numbers run out.
+
+The proofs about requests begin at a parsed command or query, and end at an answer that isn't worded yet. The proof about snapshots is about their rows, and not the file that holds them.
+
+## What's checked at run time
+- Each row of a snapshot is checked as it loads, and one that contradicts the earlier rows stops the server. That's tested on the built program, with nine kinds of contradiction.
 
 ## What's only tested
-- That each line runs the right command, that the reply is worded correctly, and that `WHO` gives the right names for a freed group and for a slave's own group. These are compared with a plain model.
-- That confirmed commands survive shutdowns, crashes, power failures and disk faults, and that a snapshot restores the same state. A snapshot that contradicts itself stops the server as it loads.
-- The event loop: agents that act at once, with the held counts checked at every step, slow readers, and shutting down.
-- The limits, on the built program: the largest group, and running out of memory.
+- That each line runs the right command, and that the reply is worded and sorted correctly. These are compared with a plain model, on up to 25 groups and 80 mounts.
+- That a snapshot's rows reach the disk and come back, and that confirmed commands survive shutdowns, crashes, power failures and disk faults. Also that `DATA_THERE=1` refuses a missing folder, and that two servers can't share one.
+- Agents that send every kind of command at once, across a restart. One test checks the held counts at every step, and another that some one order of the requests explains all the replies.
+- The rest of the event loop: the order of replies, the longest line, slow readers, both timeouts, and shutting down.
+- The limits, on the built program: the largest group, 10,000 connections, listings that wait while other requests go on, and which requests work when memory is short.
