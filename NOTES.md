@@ -35,6 +35,7 @@
 - `FREE` and `WHO` wait while the replies that clients haven't finished reading come to 128 MB, each
   counted whole. Other connections' other requests go on.
 - Only memory limits the number of groups and mounts. When it's short, `CREATE`, `JOIN` and `SLAVE` get
-  `ERR unavailable`, and the other requests still work.
+  `ERR unavailable`, and the other requests still work. Buffers and a snapshot that's being written
+  count too, so a shortage may pass by itself.
 - A shutdown spends up to 4 seconds answering the requests that it has read, and waits longer only for
   the disk.

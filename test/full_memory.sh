@@ -18,27 +18,52 @@ ask() {
   [ "$reply" = "$2" ] || { echo "$1: expected $2, but got $reply"; exit 1; }
 }
 
-ask "CREATE red" "OK 1"
-ask "JOIN red mount" "OK 1"
-ask "SLAVE red mount" "OK 1"
-
-for ((first = 0; ; first += 1000)); do
-  [ "$first" -lt 300000 ] || { echo "the server never became full"; exit 1; }
-  seq -f "CREATE %0255.0f" "$first" $((first + 999)) >&3
-  reply=$(head -n 1000 <&3 | tail -n 1)
-  [[ "$reply" = OK* ]] || break
+attempts=50
+for ((i = 1; i <= attempts; i++)); do
+  ask "CREATE group-$i" "OK $i"
+  ask "JOIN group-$i mount-$i" "OK $i"
+  ask "SLAVE group-$i mount-$i" "OK $i"
 done
 
-[ "$reply" = "ERR unavailable" ]
-ask "CREATE green" "ERR unavailable"
-ask "JOIN red other" "ERR unavailable"
-ask "SLAVE red other" "ERR unavailable"
-ask "TRACE other" "OK shared=0 master=0"
+ask "CREATE spare" "OK $((attempts + 1))"
 
-ask "LEAVE red mount" "OK 0"
-ask "FREE red" "OK 1 1"
-ask "UNSLAVE mount" "OK 1 0"
-ask "WHO 1" "OK free"
+first=0
+fill() {
+  reply=OK
+  while [[ "$reply" = OK* ]]; do
+    [ "$first" -lt 300000 ] || { echo "the server never became full"; exit 1; }
+    seq -f "CREATE %0255.0f" "$first" $((first + 999)) >&3
+    reply=$(head -n 1000 <&3 | tail -n 1)
+    first=$((first + 1000))
+  done
+
+  [ "$reply" = "ERR unavailable" ]
+}
+
+# Buffers and snapshots count as memory too, so a shortage comes and goes. The requests go in one
+# write, between two CREATEs that show whether memory was short while they ran.
+for ((i = 1; ; i++)); do
+  [ "$i" -le "$attempts" ] || { echo "memory never stayed short"; exit 1; }
+  fill
+  cat >&3 << END
+CREATE before-$i
+JOIN spare new-$i
+SLAVE spare new-$i
+LEAVE group-$i mount-$i
+FREE group-$i
+UNSLAVE mount-$i
+WHO $i
+CREATE after-$i
+END
+  mapfile -t -n 8 replies <&3
+  if [ "${replies[0]}" = "ERR unavailable" ] && [ "${replies[7]}" = "ERR unavailable" ]; then
+    break
+  fi
+done
+
+found=$(printf '%s; ' "${replies[@]:1:6}")
+expected="ERR unavailable; ERR unavailable; OK 0; OK $i 1; OK $i 0; OK free; "
+[ "$found" = "$expected" ] || { echo "expected $expected but got $found"; exit 1; }
 
 exec 3>&-
 kill "$server"
