@@ -2,6 +2,7 @@
 // largest group that the limits allow. It runs in an empty folder, with the program's path in
 // PROGRAM and a free port in PORT.
 import exec
+import io
 import net
 import settings
 import streams
@@ -30,11 +31,12 @@ fn Client.ask(edit self, request: Str, expected: Str) {
   @expect_line(expected)
 }
 
-fn start_server(port: net.Port) -> exec.Child {
+fn start_server(port: net.Port, memory_limit: Literal = "4G") -> exec.Child {
   program = Env.get("PROGRAM") else panic("PROGRAM isn't set")
   command = exec.any_program(program, ["--listen", "127.0.0.1:{port}"])
-  :started(server) = exec.start(command, exec.Start { output: :pipe, error: :inherit })
-    else panic("the server didn't start")
+  memory = exec.EnvVar { name: "STET_MEMORY", value: "{memory_limit}" }
+  options = exec.Start { output: :pipe, error: :inherit, settings: [memory] }
+  :started(server) = exec.start(command, options) else panic("the server didn't start")
   if Exec.stream(server, :output)?.next() is none { panic("the server didn't start") }
   server
 }
@@ -121,8 +123,32 @@ fn check_waiting_listings(port: net.Port, group: Str) {
   waiting.expect_line("OK free")
 }
 
+// Each group's members take a third of the memory, and all but one have left before the next group.
+fn check_groups_that_shrink(port: net.Port) {
+  server = start_server(port, memory_limit: "32M")
+  var agent = connect(port)
+  for number in 1..=12 {
+    agent.ask("CREATE g{number}", "OK {number}")
+    agent.ask("JOIN g{number} stays-{number}", "OK {number}")
+    for first in 0..50_000 by 1_000 {
+      agent.socket.add(List.filled_by(1_000, i => "JOIN g{number} m{first + i}\n").join(""))
+      for _ in 0..1_000 { agent.expect_line("OK {number}") }
+    }
+
+    for first in 0..50_000 by 1_000 {
+      agent.socket.add(List.filled_by(1_000, i => "LEAVE g{number} m{first + i}\n").join(""))
+      for i in 0..1_000 { agent.expect_line("OK {50_000 - first - i}") }
+    }
+  }
+
+  stop_server(server)
+  io.remove_tree("data")
+}
+
 fn main() {
   port = settings.port("PORT") else panic("PORT isn't set")
+  check_groups_that_shrink(port)
+
   group = "g".repeat(max_name_size)
 
   first_run = start_server(port)
