@@ -1,4 +1,5 @@
 import random
+import sim
 import ./model { Model, Step }
 import ./protocol
 
@@ -78,4 +79,63 @@ test "a snapshot keeps held numbers apart from a live group of the same name" {
   expect reply_to(edit state, "WHO 2") == "OK held group=g members=0 slaves=1\nslave s1"
   expect reply_to(edit state, "WHO 3") == "OK held group=g members=0 slaves=1\nslave s2"
   expect reply_to(edit state, "CREATE y") == "OK 4"
+}
+
+// ## Memory
+
+// A way to use memory, with the lines that add its i'th part and those that take that away again.
+type Load = groups | members | slaves | groups_with_mounts | held_numbers
+
+fn Load.additions(self, i: Int) -> List<Text> {
+  match self {
+    :groups => ["CREATE g{i}"]
+    :members => ["JOIN hub m{i}"]
+    :slaves => ["SLAVE hub m{i}"]
+    :groups_with_mounts => ["CREATE g{i}", "JOIN g{i} m{i}", "SLAVE g{i} m{i}"]
+    :held_numbers => ["CREATE g{i}", "SLAVE g{i} m{i}", "FREE g{i}"]
+  }
+}
+
+fn Load.removals(self, i: Int) -> List<Text> {
+  match self {
+    :groups => ["FREE g{i}"]
+    :members => ["LEAVE hub m{i}"]
+    :slaves | :held_numbers => ["UNSLAVE m{i}"]
+    :groups_with_mounts => ["LEAVE g{i} m{i}", "UNSLAVE m{i}", "FREE g{i}"]
+  }
+}
+
+// A copy of a Map or a Set gets a table of the same size, so this counts their spare room too.
+fn memory_of(state: State) -> Int {
+  var copies = List<State>()
+  copies.reserve(1)
+  sim.bytes_allocated(() => copies.push(copy state))
+}
+
+type PartCount = Int where 0 <= it <= 1_000
+type PartCounts = List<PartCount> where it.size <= 5
+
+test "however a state has grown and shrunk, it takes about as much memory as after a restart" (
+  load: Load,
+  targets: PartCounts,
+  removes_oldest: Bool,
+) {
+  var state = State {}, parts = Deque<Int>(), next_part = 0
+  _ = reply_to(edit state, "CREATE hub")
+  for target in targets + [1] {
+    var lines = List<Text>()
+    while parts.size < target {
+      lines.append(load.additions(next_part))
+      parts.push_back(next_part)
+      next_part += 1
+    }
+
+    while parts.size > target {
+      part = if removes_oldest { parts.pop_front() } else { parts.pop_back() }
+      lines.append(load.removals(part else panic("there's a part left")))
+    }
+
+    for line in lines { expect reply_to(edit state, line).starts_with("OK") }
+    expect memory_of(state) <= 2 * memory_of(through_snapshot(state)) + 1_000
+  }
 }
