@@ -36,6 +36,6 @@
   counted whole. Other connections' other requests go on.
 - Only memory limits the number of groups and mounts. When it's short, `CREATE`, `JOIN` and `SLAVE` get
   `ERR unavailable`, and the other requests still work. Buffers and a snapshot that's being written
-  count too, so a shortage may pass by itself.
+  count too, so a shortage may pass by itself. Removing groups and mounts makes room, with no restart.
 - A shutdown spends up to 4 seconds answering the requests that it has read, and waits longer only for
   the disk.

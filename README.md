@@ -65,4 +65,5 @@ The proofs about requests begin at a parsed command or query, and end at an answ
 - That a snapshot's rows reach the disk and come back, and that confirmed commands survive shutdowns, crashes, power failures and disk faults. Also that `DATA_THERE=1` refuses a missing folder, and that two servers can't share one.
 - Agents that send every kind of command at once, across a restart. One test checks the held counts at every step, and another that some one order of the requests explains all the replies.
 - The rest of the event loop: the order of replies, the longest line, slow readers, both timeouts, and shutting down.
+- That groups and mounts give their memory back when they're removed.
 - The limits, on the built program: the largest group, 10,000 connections, listings that wait while other requests go on, and which requests work when memory is short.

@@ -1,5 +1,6 @@
 // The groups and their numbers, and the rules for changing them. Nothing here waits or uses a port.
 import ./links { Links, links_to }
+import ./peak { Peak }
 import ./pool { Pool }
 import ./terms { Name, Number, max_mounts_per_number, same_except }
 
@@ -22,6 +23,8 @@ pub type Keeper {
   pub readonly members: Links = Links.new(),  // Each shared mount, and its group's number.
   pub readonly slaves: Links = Links.new(),   // Each slave mount, and its master's number.
   pool: Pool = Pool.new(),
+  groups_peak: Peak = Peak.new(),
+  owners_peak: Peak = Peak.new(),
 }
   // **Unique numbers.** No two live groups share a number.
   claim every a, number_a in @groups {
@@ -133,13 +136,15 @@ pub fn Keeper.free(edit self, group: Name) -> Number fails Refusal {
   number = @groups.get(group) else fail Refusal.no_group
   if @members.count(number) > 0 { fail Refusal.has_members(@members.list(number)) }
   _ = @groups.swap_remove(group)
-  if @slaves.count(number) == 0 { release(edit @owners, edit @pool, number) }
+  @groups_peak.trim_map(edit @groups)
+  if @slaves.count(number) == 0 { release(edit @owners, edit @owners_peak, edit @pool, number) }
   number
 }
 
 // Makes a number available again, once it's neither live nor held.
-fn release(edit owners: Map<Number, Name>, edit pool: Pool, number: Number) {
+fn release(edit owners: Map<Number, Name>, edit peak: Peak, edit pool: Pool, number: Number) {
   _ = owners.swap_remove(number)
+  peak.trim_map(edit owners)
   pool.release(number)
 }
 
@@ -225,7 +230,7 @@ pub fn Keeper.remove_slave(edit self, mount: Name) -> Number fails Refusal {
   number = @slaves.numbers.get(mount) else fail Refusal.not_slave
   is_last_use = @held_count(number) == 1 and @live_group(number) is none
   @slaves.remove(mount)
-  if is_last_use { release(edit @owners, edit @pool, number) }
+  if is_last_use { release(edit @owners, edit @owners_peak, edit @pool, number) }
   number
 }
 

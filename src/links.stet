@@ -1,15 +1,22 @@
 // Links from mounts to numbers, which can be read from either end. A mount has at most one link.
+import ./peak { Peak }
 import ./terms { Name, Number, same_except }
 
 pub type Links {
   pub readonly numbers: Map<Name, Number> = Map(),
-  mounts: Map<Number, Set<Name>> = Map(),  // An index of `numbers`, with no empty sets.
+  mounts: Map<Number, Mounts> = Map(),  // An index of `numbers`, with no empty sets.
+  numbers_peak: Peak = Peak.new(),
+  mounts_peak: Peak = Peak.new(),
 }
-  claim every mount, number in @numbers { @mounts.get(number) is some(set) and set.has(mount) }
-  claim every number, set in @mounts {
-    every mount in set { @numbers.get(mount) == number }
+  claim every mount, number in @numbers {
+    @mounts.get(number) is some(linked) and linked.names.has(mount)
+  }
+  claim every number, linked in @mounts {
+    every mount in linked.names { @numbers.get(mount) == number }
   }
   claim every number: Number { indexed_count(@mounts, number) == links_to(@numbers, number) }
+
+type Mounts { names: Set<Name> = Set(), peak: Peak = Peak.new() }
 
 pub fn Links.new() -> Links { Links {} }
 
@@ -17,8 +24,8 @@ pub spec fn links_to(numbers: Map<Name, Number>, number: Number) -> Int {
   numbers.values().count(each => each == number)
 }
 
-spec fn indexed_count(mounts: Map<Number, Set<Name>>, number: Number) -> Int {
-  mounts.get(number)?.size else 0
+spec fn indexed_count(mounts: Map<Number, Mounts>, number: Number) -> Int {
+  mounts.get(number)?.names.size else 0
 }
 
 // Returns how many mounts link to a number.
@@ -26,7 +33,7 @@ pub fn Links.count(self, number: Number) -> Size {
   claim result == links_to(@numbers, number)
   claim (result > 0) == any _, each in @numbers { each == number }
 
-  @mounts.get(number)?.size else 0
+  @mounts.get(number)?.names.size else 0
 }
 
 // Returns the mounts that link to a number, in no particular order.
@@ -34,7 +41,7 @@ pub fn Links.list(self, number: Number) -> List<Name> {
   claim every mount: Name { result.has(mount) == (@numbers.get(mount) == number) }
   claim result.size == links_to(@numbers, number)
 
-  @mounts.get(number)?.keys() else []
+  @mounts.get(number)?.names.keys() else []
 }
 
 pub fn Links.add(edit self, mount: Name, number: Number) {
@@ -43,7 +50,7 @@ pub fn Links.add(edit self, mount: Name, number: Number) {
   claim same_except(mount, old @numbers, @numbers)
 
   @numbers[mount] = number
-  @mounts.get_or_insert(number, Set()).add(mount)
+  @mounts.get_or_insert(number, Mounts {}).names.add(mount)
 }
 
 pub fn Links.remove(edit self, mount: Name) {
@@ -53,6 +60,13 @@ pub fn Links.remove(edit self, mount: Name) {
 
   number = @numbers[mount]
   @numbers.swap_remove(mount)
-  @mounts[number].swap_remove(mount)
-  if @mounts[number].is_empty() { _ = @mounts.swap_remove(number) }
+  @numbers_peak.trim_map(edit @numbers)
+
+  edit linked = @mounts[number]
+  linked.names.swap_remove(mount)
+  linked.peak.trim_set(edit linked.names)
+  if linked.names.is_empty() {
+    _ = @mounts.swap_remove(number)
+    @mounts_peak.trim_map(edit @mounts)
+  }
 }

@@ -49,4 +49,7 @@ pub fn Pool.release(edit self, number: Number) {
   }
 
   if number < @end { _ = @gaps.put(number, ()) }
+
+  // Gaps take memory, and those at the top aren't needed.
+  while @gaps.remove(@end - 1) is not none { @end -= 1 }
 }

@@ -1,0 +1,26 @@
+// A Map or a Set keeps its room as it empties, and that counts against the memory limit. So each
+// one in the state has a Peak, which is told of every removal and gives the room back.
+
+// The most entries that its collection has had since it was last shrunk.
+pub type Peak { size: Size = 0 }
+
+pub fn Peak.new() -> Peak { Peak {} }
+
+pub fn Peak.trim_map<K: Key + Copy, V: Copy>(edit self, edit map: Map<K, V>) {
+  claim identical(map.entry_list(), (old map).entry_list())
+
+  if @has_halved(map.size) { map.shrink_to_fit() }
+}
+
+pub fn Peak.trim_set<K: Key + Copy>(edit self, edit set: Set<K>) {
+  claim identical(set.keys(), (old set).keys())
+
+  if @has_halved(set.size) { set.shrink_to_fit() }
+}
+
+// Shrinking copies what's left, so it waits until as many entries have been removed.
+fn Peak.has_halved(edit self, size: Size) -> Bool {
+  has_halved = size <= @size / 2
+  if has_halved or size > @size { @size = size }
+  has_halved
+}
