@@ -255,6 +255,17 @@ test "a burst that takes several batches is answered in order" {
   })
 }
 
+test "a burst of FREEs shares its waits for the disk, as other commands do" {
+  with_server(() => {
+    _ = send("a", List.filled_by(1_000, i => "CREATE g{i}").join("\n"))
+    set_disk_fault(:slow(10ms))
+    requests = List.filled_by(1_000, i => "FREE g{i}\n").join("")
+    replies = List.filled_by(1_000, i => "OK {i + 1} 0\n").join("")
+    reply = write_bytes_until("a", requests, 200ms, each => each.bytes() == replies)
+    expect reply.bytes().size == replies.size and reply.bytes() == replies
+  })
+}
+
 test "a request that's cut off by a disconnect isn't run" {
   with_server(() => {
     expect write_bytes("a", "CREATE red\nFREE red", 1s).bytes() == "OK 1\n"

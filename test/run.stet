@@ -123,6 +123,35 @@ fn check_waiting_listings(port: net.Port, group: Str) {
   waiting.expect_line("OK free")
 }
 
+// However many operators are slow to read, an agent can free a group and ask about its number.
+fn check_free_beside_slow_operators(port: net.Port) {
+  operators = List.filled_by(4, _ => connect(port))
+  for operator in operators { operator.socket.add("WHO 1\n") }
+  _ = tasks.sleep(2s)
+
+  var agent = connect(port)
+  number = agent_count + 2
+  tasks.limit_waits(20s, () => {  // The operators would be disconnected after 30 s.
+    agent.ask("CREATE small", "OK {number}")
+    agent.ask("FREE small", "OK {number} 0")
+    agent.ask("WHO {number}", "OK free")
+  })
+}
+
+// The state takes about 130 MB of 400, so there's room for one listing at a time, but not for four.
+fn check_listings_in_little_memory(port: net.Port, group: Str) {
+  server = start_server(port, memory_limit: "400M")
+  var operator = connect(port)
+  operator.socket.add("{"WHO 1\n".repeat(4)}CREATE {group}\n")
+  for _ in 0..4 {
+    operator.expect_line("OK live group={group} members={max_mounts} slaves={max_mounts}")
+    for i in 0..max_mounts { operator.expect_line("slave {long_name(i)} group={group}") }
+  }
+
+  operator.expect_line("ERR exists 1")
+  stop_server(server)
+}
+
 // Each group's members take a third of the memory, and all but one have left before the next group.
 fn check_groups_that_shrink(port: net.Port) {
   server = start_server(port, memory_limit: "32M")
@@ -160,7 +189,10 @@ fn main() {
 
   after_kill = start_server(port)
   check_listings(port, group, 8)
+  check_free_beside_slow_operators(port)
   stop_server(after_kill)
+
+  check_listings_in_little_memory(port, group)
 
   after_shutdown = start_server(port)
   check_listings(port, group, 1)
