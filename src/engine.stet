@@ -51,8 +51,25 @@ pub fn submit(take requests: List<Request>) -> List<Reply> {
   tasks.uncanceled(forever, () => state_machine.call_all(Engine, requests))
 }
 
-// Whether the reply may list mounts, and so be large.
-pub fn is_listing(request: Request) -> Bool { request is :execute(:free(_)) | :look_up(:who(_)) }
+// Returns how many mounts the reply would list if the request ran now, or none if it's not a kind
+// of request that lists any.
+pub fn listing_size(request: Request) -> Size? {
+  query: Query = match request {
+    :execute(:free(group)) => :count_members(group)
+    :look_up(:who(number)) => :count_slaves(number)
+    else => return none
+  }
+
+  finding = tasks.uncanceled(forever, () => state_machine.look_up(Engine, query)) catch _ {
+    return max_mounts_per_number  // The disk is failing, but may be back when the request runs.
+  }
+
+  :count(size) = finding else panic("a query for a count finds one")
+  size
+}
+
+// Whether the request may make later listings longer, which it does by one mount at most.
+pub fn adds_mount(request: Request) -> Bool { request is :execute(:join(_, _) | :slave(_, _)) }
 
 // When memory is short, only these commands are refused, so that agents can still make room.
 fn may_grow(command: Command) -> Bool {

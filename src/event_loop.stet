@@ -4,6 +4,9 @@
 // Sessions take turns, a request at a time. A connection isn't read while it has lines to run, and
 // gets no turn while it has a backlog of replies, so a client that's fast to write or slow to read
 // only holds itself up.
+//
+// The exception is a listing, which is a reply that lists mounts, and can take 52 MB. Its size is
+// found before its request runs, and the request waits until there's room for it.
 import conns { Conns }
 import net
 import tasks
@@ -11,6 +14,7 @@ import ./backlog { Backlog }
 import ./engine { Reply, Request }
 import ./protocol
 import ./session { ConnectionId, Session }
+import ./terms { max_mounts_per_number }
 
 const limits: conns.Limits = conns.Limits {
   max_unsent_bytes: backlog.buffer_size,
@@ -22,10 +26,14 @@ const limits: conns.Limits = conns.Limits {
 const shutdown_timeout = 4s
 const max_batch_size = 1_024
 
-// A listing is a request whose reply may list mounts, which can take 50 MB. So a batch has only a
-// few, and they wait while the backlogs are large.
-const max_listings_per_batch = 4
 const max_total_backlog = 128 << 20
+
+// A listing of up to this many mounts fits in a write buffer, and may pass others that are waiting.
+const short_listing = 100
+
+// A session that has listed this many mounts gets no more turns in that batch, so that a client
+// that doesn't read can't take all the room.
+const max_listed_per_session = 1_000
 
 type Server {
   connections: Conns<ConnectionId> = Conns<ConnectionId>.new(limits),
@@ -35,47 +43,61 @@ type Server {
 
   // A session that's in line is in just one of these, which keeps its requests in order.
   turns: Deque<ConnectionId> = Deque(),
-  listings: Deque<(ConnectionId, Request)> = Deque(),
+  waiting: List<ConnectionId> = [],  // Their listings didn't fit in the last batch.
+  was_busy: Bool = false,  // Whether that had any requests. If not, only an event can make room.
 }
 
 // The work of one round.
 type Batch {
+  room: Int,  // How many more mounts its replies may list.
+  added_mounts: Int = 0,  // How much longer its requests may have made any listing.
+  listed: Map<ConnectionId, Int> = Map(),  // How many mounts each session has asked for.
   requests: List<Request> = [],
   senders: List<ConnectionId> = [],  // Who sent each request.
   // Who to close after the replies, with a last message.
   goodbyes: List<(ConnectionId, Text)> = [],
 }
 
-// Serves until this task is canceled, and then shuts down. `submit` has to return a reply for each
-// request, in order.
-pub fn serve(listener: net.Conn, submit: fn(take List<Request>) -> List<Reply>) {
+// Serves until this task is canceled, and then shuts down. `measure` and `submit` have to do
+// what `engine.listing_size` and `engine.submit` do.
+pub fn serve(
+  listener: net.Conn,
+  measure: fn(Request) -> Size?,
+  submit: fn(take List<Request>) -> List<Reply>,
+) {
   var server = Server {}
-  while not tasks.is_canceled() { server.run_round([listener.id()], submit) }
+  while not tasks.is_canceled() { server.run_round([listener.id()], measure, submit) }
 
   Net.close(listener)
-  tasks.uncanceled(shutdown_timeout, () => server.drain(submit))
+  tasks.uncanceled(shutdown_timeout, () => server.drain(measure, submit))
 }
 
 // Answers the requests that have been read, and closes each connection after its last reply.
-fn Server.drain(edit self, submit: fn(take List<Request>) -> List<Reply>) {
+fn Server.drain(
+  edit self,
+  measure: fn(Request) -> Size?,
+  submit: fn(take List<Request>) -> List<Reply>,
+) {
   for id in @sessions.keys() { @end_input(id) }
-  while not @connections.is_empty() and not tasks.is_canceled() { @run_round([], submit) }
+  while not @connections.is_empty() and not tasks.is_canceled() { @run_round([], measure, submit) }
 }
 
 fn Server.run_round(
   edit self,
   listeners: [net.ConnId],
+  measure: fn(Request) -> Size?,
   submit: fn(take List<Request>) -> List<Reply>,
 ) {
-  has_work = not @turns.is_empty() or (not @listings.is_empty() and @has_room_for_listings())
+  has_work = not @turns.is_empty() or (@was_busy and not @waiting.is_empty())
   tasks.limit_waits(
     if has_work { 0s } else { forever },
     () => @connections.wait_and_accept(listeners),
   )
   while @connections.next() is some(event) { @handle(event) }
 
-  Batch { requests, senders, goodbyes } = @take_batch()
-  if not requests.is_empty() {
+  Batch { requests, senders, goodbyes, .. } = @take_batch(measure)
+  @was_busy = not requests.is_empty()
+  if @was_busy {
     for index, reply in submit(requests) { @send(senders[index], protocol.format(reply)) }
   }
 
@@ -124,28 +146,31 @@ fn Server.put_in_line(edit self, id: ConnectionId) {
   @turns.push_back(id)
 }
 
-fn Server.has_room_for_listings(self) -> Bool {
-  var total = 0
-  for _, backlog in @backlogs { total += backlog.size() }
-  total < max_total_backlog
+// Returns how many mounts the next batch may list. With no backlogs, any one listing fits.
+fn Server.room_for_listings(self) -> Int {
+  var bytes_left = max_total_backlog
+  for _, backlog in @backlogs { bytes_left -= backlog.size() }
+  (bytes_left / protocol.max_listed_size).clamp(0, max_mounts_per_number)
 }
 
-fn Server.take_batch(edit self) -> Batch {
-  var batch = Batch {}
-  var listings_left = if @has_room_for_listings() { max_listings_per_batch } else { 0 }
-  while batch.requests.size < max_batch_size {
-    if listings_left > 0 and @listings.pop_front() is some((id, request)) {
-      listings_left -= 1
-      @admit(id, request, edit batch)
+fn Server.take_batch(edit self, measure: fn(Request) -> Size?) -> Batch {
+  var batch = Batch { room: @room_for_listings() }
+  while @waiting.pop() is some(id) { @turns.push_front(id) }
+
+  var resting = List<ConnectionId>()
+  while batch.requests.size < max_batch_size and @turns.pop_front() is some(id) {
+    if (batch.listed.get(id) else 0) < max_listed_per_session {
+      @take_turn(id, measure, edit batch)
     } else {
-      @take_turn(@turns.pop_front() else break, edit batch)
+      resting.push(id)
     }
   }
 
+  for id in resting { @turns.push_back(id) }
   batch
 }
 
-fn Server.take_turn(edit self, id: ConnectionId, edit batch: Batch) {
+fn Server.take_turn(edit self, id: ConnectionId, measure: fn(Request) -> Size?, edit batch: Batch) {
   edit session = @sessions.get(id) else return  // It was closed while it was in line.
   if @backlogs.has(id) {
     session.is_in_line = false  // The :writable event will put it back.
@@ -153,8 +178,13 @@ fn Server.take_turn(edit self, id: ConnectionId, edit batch: Batch) {
   }
 
   match session.next() {
-    :request(request) if engine.is_listing(request) => @listings.push_back((id, request))
-    :request(request) => @admit(id, request, edit batch)
+    :request(request) => if measure(request) is some(size)
+        and not batch.reserve_room(id, size, others_are_waiting: not @waiting.is_empty()) {
+      session.postpone(request)
+      @waiting.push(id)
+    } else {
+      @admit(id, request, edit batch)
+    }
     :incomplete => {
       session.is_in_line = false
       @connections.pause(id, false)
@@ -165,7 +195,17 @@ fn Server.take_turn(edit self, id: ConnectionId, edit batch: Batch) {
   }
 }
 
+// Returns false if a listing of this size has to wait. An empty one always fits as a batch begins.
+fn Batch.reserve_room(edit self, id: ConnectionId, size: Size, others_are_waiting: Bool) -> Bool {
+  largest_size = min(size + @added_mounts, max_mounts_per_number)
+  if largest_size > @room or (others_are_waiting and size > short_listing) { return false }
+  @room -= largest_size
+  @listed.get_or_insert(id, 0) += size
+  true
+}
+
 fn Server.admit(edit self, id: ConnectionId, take request: Request, edit batch: Batch) {
+  if engine.adds_mount(request) { batch.added_mounts += 1 }
   batch.requests.push(request)
   batch.senders.push(id)
   @turns.push_back(id)

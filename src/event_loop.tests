@@ -19,6 +19,7 @@ data Belief { number: Int, group: Text }
 
 shared port Cluster = ClusterState {
   apply,
+  listing_size,
   believe,
   forget,
   believe_member,
@@ -40,6 +41,14 @@ fn ClusterState.apply(edit self, request: Request) -> Reply {
       :refused(refusal)
     }
     :look_up(query) => :looked_up(queries.look_up(@keeper, query))
+  }
+}
+
+fn ClusterState.listing_size(self, request: Request) -> Size? {
+  match request {
+    :execute(:free(group)) => @keeper.members.count(@keeper.groups.get(group) else return 0)
+    :look_up(:who(number)) => @keeper.slaves.count(number)
+    else => none
   }
 }
 
@@ -147,7 +156,11 @@ fn run_agent(mount: Str, groups: [Group]) {
 }
 
 fn serve_cluster(listener: net.Conn) {
-  serve(listener, requests => requests.map(request => Cluster.apply(request)))
+  serve(
+    listener,
+    request => Cluster.listing_size(request),
+    requests => requests.map(request => Cluster.apply(request)),
+  )
 }
 
 // Shuts down once while the agents are busy, and starts again. restarts.tests has the disk too.
@@ -191,7 +204,7 @@ test "held counts are right at every step, while agents act at once and meet a r
 // ## How much a batch lists
 
 // Stands in for the engine. It only counts each group's mounts, so that a huge group is cheap.
-shared port Ledger = LedgerState { run_batch, batches }
+shared port Ledger = LedgerState { listing_size, run_batch, batches }
 
 type LedgerState {
   // Each of these has a count for each Group, whose number is its place from 1.
@@ -204,11 +217,11 @@ fn place_of(group: Str) -> Int {
   Int(Group.from_name(group) else panic("it's a Group's name"))
 }
 
-fn LedgerState.listing_size(self, request: Request) -> Int {
+fn LedgerState.listing_size(self, request: Request) -> Size? {
   match request {
     :execute(:free(group)) => @members[place_of(group)]
     :look_up(:who(number)) => @slaves[number - 1]
-    else => 0
+    else => none
   }
 }
 
@@ -216,7 +229,7 @@ fn LedgerState.listing_size(self, request: Request) -> Int {
 fn LedgerState.run_batch(edit self, requests: [Request]) -> List<Reply> {
   var listed = 0, replies = List<Reply>()
   for request in requests {
-    listed += @listing_size(request)
+    listed += (@listing_size(request) else 0)
     place = match request {
       :execute(:free(group) | :join(group, _) | :slave(group, _)) => place_of(group)
       :look_up(:who(number)) => number - 1
@@ -254,6 +267,12 @@ fn line_for(verb: Verb, group: Group) -> Text {
   }
 }
 
+// The network may deliver a burst in pieces, which have all arrived after one wait for the disk.
+fn submit_to_ledger(requests: [Request]) -> List<Reply> {
+  _ = tasks.sleep(100ms)
+  Ledger.run_batch(requests)
+}
+
 fn send_burst(burst: Burst) {
   var agent = connect()
   agent.socket.add(burst.map(((verb, group)) => line_for(verb, group)).join(""))
@@ -269,7 +288,11 @@ test "a batch lists no more than the largest group, and only what's listed adds 
     listener = net.listen("127.0.0.1", server_port)
     tasks.cancel_when(
       () => tasks.each_index(bursts.size, i => send_burst(bursts[i])),
-      () => serve(listener, requests => Ledger.run_batch(requests)),
+      () => serve(
+        listener,
+        request => Ledger.listing_size(request),
+        requests => submit_to_ledger(requests),
+      ),
     )
 
     batches = Ledger.batches()

@@ -37,7 +37,11 @@ fn serve(address: net.Address) {
   port = endpoint?.port else Int(address.port)
   Console.line("listening on {address.line_with_port(port)}")
   tasks.cancel_when(
-    () => event_loop.serve(listener, requests => engine.submit(requests)),
+    () => event_loop.serve(
+      listener,
+      request => engine.listing_size(request),
+      requests => engine.submit(requests),
+    ),
     () => { _ = Signal.wait_for_term() },
   )
 }

@@ -2,10 +2,13 @@
 import ./engine { Answer, Reply, Request }
 import ./keeper { Refusal }
 import ./queries { Finding, Usage }
-import ./terms { Name, Number }
+import ./terms { Name, Number, max_name_size }
 
 // The longest line, with its ending. It has room for a command and two names.
 pub const max_line_size = 1_024
+
+// The longest line that a listing has for one mount.
+pub const max_listed_size = "slave  group=\n".size + 2 * max_name_size
 
 // The reply to a line that isn't a request.
 pub const syntax_error = "ERR syntax\n"
@@ -65,6 +68,7 @@ fn format_finding(finding: Finding) -> Text {
     :unused => "OK free\n"
     :in_use(usage) => format_usage(usage)
     :mount(shared, master) => "OK shared={shared else 0} master={master else 0}\n"
+    :count(count) => "OK {count}\n"
   }
 }
 

@@ -1,11 +1,15 @@
-// The questions that operators can ask.
+// The questions that operators can ask, and those that tell the server how long a listing would be.
 import ./keeper { Keeper }
 import ./links { links_to }
 import ./terms { Name, Number }
 
-pub type Query = who(Number) | trace(mount: Name)
+pub type Query =
+  | who(Number)
+  | trace(mount: Name)
+  | count_members(group: Name)
+  | count_slaves(Number)
 
-pub type Finding = unused | in_use(Usage) | mount(shared: Number?, master: Number?)
+pub type Finding = unused | in_use(Usage) | mount(shared: Number?, master: Number?) | count(Size)
 
 // What names a number. If its group isn't live, the slaves are why it's still held.
 pub data Usage { group: Name, is_live: Bool, member_count: Size, slaves: List<Slave> }
@@ -26,11 +30,22 @@ pub fn look_up(keeper: Keeper, query: Query) -> Finding {
         and shared == keeper.members.numbers.get(mount)
         and master == keeper.slaves.numbers.get(mount)
     }
+    :count_members(group) => result is :count(count) and match keeper.groups.get(group) {
+      some(number) => count == links_to(keeper.members.numbers, number)
+      none => count == 0
+    }
+    :count_slaves(number) => {
+      result is :count(count) and count == links_to(keeper.slaves.numbers, number)
+    }
   }
 
   match query {
     :who(number) => :in_use(usage(keeper, number) else return :unused)
     :trace(mount) => :mount(keeper.members.numbers.get(mount), keeper.slaves.numbers.get(mount))
+    :count_members(group) => {
+      :count(keeper.members.count(keeper.groups.get(group) else return :count(0)))
+    }
+    :count_slaves(number) => :count(keeper.slaves.count(number))
   }
 }
 

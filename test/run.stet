@@ -95,32 +95,49 @@ fn stalled_operator(port: net.Port, group: Str) -> Client {
   operator
 }
 
-// The third stalled operator takes the unread replies past 128 MB.
+// Two stalled operators leave room for 56,000 mounts, so a third long listing waits.
 fn check_waiting_listings(port: net.Port, group: Str) {
-  var stalled = List.filled_by(3, _ => stalled_operator(port, group))
-  var waiting = connect(port), other = connect(port)
+  var stalled = List.filled_by(2, _ => stalled_operator(port, group))
+  var waiting = connect(port), behind = connect(port), other = connect(port)
   number = agent_count + 2
-  waiting.ask("CREATE spare", "OK {number}")
-  waiting.socket.add("FREE spare\nJOIN spare late\n")
+  other.ask("CREATE spare", "OK {number}")
+  for i in 0..101 {
+    other.ask("SLAVE spare {long_name(i + max_mounts)}", "OK {number}")
+  }
+
+  waiting.socket.add("FREE {group}\nJOIN spare late\n")
   _ = tasks.sleep(500ms)
 
-  // The FREE hasn't been run, and nor has the request behind it, but everyone else's go on.
-  other.ask("CREATE spare", "ERR exists {number}")
+  // This would fit, but it isn't short enough to pass.
+  behind.socket.add("WHO {number}\nJOIN spare behind\n")
+  _ = tasks.sleep(500ms)
+
+  // The requests after those haven't been run, but everyone else's go on.
   other.ask("TRACE late", "OK shared=0 master=0")
-  other.ask("SLAVE spare early", "OK {number}")
+  other.ask("TRACE behind", "OK shared=0 master=0")
+  other.ask("JOIN spare early", "OK {number}")
+  other.ask("FREE spare", "ERR has_members 1")
+  other.expect_line("member early")
 
-  // The wait ends when an operator reads its listing.
+  // A wait ends when the listing gets short,
+  other.ask("UNSLAVE {long_name(max_mounts + 100)}", "OK {number} 100")
+  behind.expect_line("OK live group=spare members=1 slaves=100")
+  for i in 0..100 { behind.expect_line("slave {long_name(i + max_mounts)}") }
+  behind.expect_line("OK {number}")
+
+  // or when an operator reads its listing,
   for i in 0..max_mounts { stalled[0].expect_line("slave {long_name(i)} group={group}") }
-  waiting.expect_line("OK {number} 1")
-  waiting.expect_line("ERR no_group")
+  waiting.expect_line("ERR has_members {max_mounts}")
+  for i in 0..max_mounts { waiting.expect_line("member {long_name(i)}") }
+  waiting.expect_line("OK {number}")
 
-  // It also ends when one hangs up.
+  // or when one hangs up.
   stalled.push(stalled_operator(port, group))
-  waiting.socket.add("WHO {number}\n")
+  waiting.socket.add("WHO 1\n")
   _ = tasks.sleep(500ms)
-  other.ask("UNSLAVE early", "OK {number} 0")
+  other.ask("LEAVE {group} {long_name(0)}", "OK {max_mounts - 1}")
   _ = stalled.pop()
-  waiting.expect_line("OK free")
+  waiting.expect_line("OK live group={group} members={max_mounts - 1} slaves={max_mounts}")
 }
 
 // However many operators are slow to read, an agent can free a group and ask about its number.
@@ -198,7 +215,7 @@ fn main() {
   check_listings(port, group, 1)
   check_waiting_listings(port, group)
   agent = connect(port)
-  agent.ask("CREATE last", "OK {agent_count + 2}")
+  agent.ask("CREATE last", "OK {agent_count + 3}")
 
   // A line with no ending isn't run, but those before it are answered after the client's shutdown.
   agent.socket.add("TRACE {long_name(7)}\nFREE last")
