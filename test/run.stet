@@ -155,9 +155,10 @@ fn check_free_beside_slow_operators(port: net.Port) {
   })
 }
 
-// The state takes about 130 MB of 400, so there's room for one listing at a time, but not for four.
+// The state takes about 130 MB, and commands are refused from 210 MB, so one listing fits at a
+// time.
 fn check_listings_in_little_memory(port: net.Port, group: Str) {
-  server = start_server(port, memory_limit: "400M")
+  server = start_server(port, memory_limit: "300M")
   var operator = connect(port)
   operator.socket.add("{"WHO 1\n".repeat(4)}CREATE {group}\n")
   for _ in 0..4 {
@@ -166,6 +167,12 @@ fn check_listings_in_little_memory(port: net.Port, group: Str) {
   }
 
   operator.expect_line("ERR exists 1")
+
+  var stalled = List.filled_by(4, _ => connect(port))
+  for each in stalled { each.socket.add("WHO 1\n") }
+  _ = tasks.sleep(3s)
+  operator.ask("CREATE {group}", "ERR exists 1")
+  stalled.clear()
   stop_server(server)
 }
 
