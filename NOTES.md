@@ -33,9 +33,9 @@
 - 10,000 connections are served at once, if the hard limit on open files allows, and more wait. One is
   closed after 10 minutes of silence, or after 30 seconds in which it reads none of a waiting reply.
 - A reply that lists mounts waits until it would fit in 128 MB, beside the replies that clients haven't
-  finished reading. One of over 100 mounts also waits behind any that are waiting already. A `FREE`
-  that succeeds lists none, so it never waits for a slow reader, and nor do other connections' other
-  requests.
+  finished reading, or in 64 MB if memory is getting short. One of over 100 mounts also waits behind
+  any that are waiting already. A `FREE` that succeeds lists none, so it never waits for a slow reader,
+  and nor do other connections' other requests.
 - Only memory limits the number of groups and mounts. When it's short, `CREATE`, `JOIN` and `SLAVE` get
   `ERR unavailable`, and the other requests still work. Buffers and a snapshot that's being written
   count too, so a shortage may pass by itself. Removing groups and mounts makes room, with no restart.

@@ -6,6 +6,8 @@ A TCP server that issues the shared and master numbers of mount peer groups, and
 
 SIGTERM or Ctrl-C stops it. There's no sign-in, so listen only where agents and operators can reach it. After the first start, set `DATA_THERE=1`, so that a missing data folder is an error and doesn't restart the numbers from 1. After a crash, start and stop the same build once before you upgrade.
 
+The memory limit is the container's or the machine's, unless you set one, as in `STET_MEMORY=2G`. Allow 512 MB or more if groups may be very large, since the longest listing takes about 110 MB to send.
+
 ## The protocol
 A request is one line of words. You choose the names of groups and mounts, which are 1 to 255 printable ASCII characters with no spaces. A mount's name has to be unique in the cluster, so include its machine. Here's a session, with each reply to the right of its request:
 

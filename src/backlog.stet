@@ -12,7 +12,9 @@ pub fn Backlog.new() -> Backlog { Backlog {} }
 // How much memory it holds, which includes the part that has been sent.
 pub fn Backlog.size(self) -> Size { @bytes.size }
 
-pub fn Backlog.add(edit self, text: Str) { @bytes.extend(text) }
+pub fn Backlog.add(edit self, take text: Text) {
+  if @bytes.is_empty() { @bytes = text.into_bytes() } else { @bytes.extend(text) }
+}
 
 // Passes on as much as fits, and returns whether it's finished. If it isn't, the connection will
 // get a :writable event.

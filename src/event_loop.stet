@@ -10,6 +10,7 @@
 import conns { Conns }
 import net
 import tasks
+import server/config
 import ./backlog { Backlog }
 import ./engine { Reply, Request }
 import ./protocol
@@ -26,7 +27,9 @@ const limits: conns.Limits = conns.Limits {
 const shutdown_timeout = 4s
 const max_batch_size = 1_024
 
+// How much all the backlogs may hold. Even the smaller limit has room for the longest listing.
 const max_total_backlog = 128 << 20
+const max_total_backlog_in_little_memory = 64 << 20
 
 // A listing of up to this many mounts fits in a write buffer, and may pass others that are waiting.
 const short_listing = 100
@@ -98,7 +101,7 @@ fn Server.run_round(
   Batch { requests, senders, goodbyes, .. } = @take_batch(measure)
   @was_busy = not requests.is_empty()
   if @was_busy {
-    for index, reply in submit(requests) { @send(senders[index], protocol.format(reply)) }
+    for index, reply in take submit(requests) { @send(senders[index], protocol.format(reply)) }
   }
 
   for (id, goodbye) in goodbyes {
@@ -148,9 +151,11 @@ fn Server.put_in_line(edit self, id: ConnectionId) {
 
 // Returns how many mounts the next batch may list. With no backlogs, any one listing fits.
 fn Server.room_for_listings(self) -> Int {
-  var bytes_left = max_total_backlog
-  for _, backlog in @backlogs { bytes_left -= backlog.size() }
-  (bytes_left / protocol.max_listed_size).clamp(0, max_mounts_per_number)
+  var total = 0
+  for _, backlog in @backlogs { total += backlog.size() }
+  has_memory = config.has_memory_for_growth(max(max_total_backlog - total, 0))
+  limit = if has_memory { max_total_backlog } else { max_total_backlog_in_little_memory }
+  ((limit - total) / protocol.max_listed_size).clamp(0, max_mounts_per_number)
 }
 
 fn Server.take_batch(edit self, measure: fn(Request) -> Size?) -> Batch {
@@ -219,7 +224,7 @@ fn Server.end_session(edit self, id: ConnectionId, goodbye: Str, edit batch: Bat
 
 // ## Replying
 
-fn Server.send(edit self, id: ConnectionId, text: Str) {
+fn Server.send(edit self, id: ConnectionId, take text: Text) {
   @backlogs.get_or_insert(id, Backlog.new()).add(text)
   @flush(id)
 }

@@ -29,10 +29,12 @@ pub fn parse(line: [u8]) -> Request? {
   }
 }
 
-pub fn format(reply: Reply) -> Text {
+// A listing is sorted, so that a restart doesn't change it. That's done in place, since it may be
+// large.
+pub fn format(take reply: Reply) -> Text {
   claim never panics
 
-  match reply {
+  match take reply {
     :answered(answer) => format_answer(answer)
     :refused(refusal) => format_refusal(refusal)
     :looked_up(finding) => format_finding(finding)
@@ -48,13 +50,11 @@ fn format_answer(answer: Answer) -> Text {
   }
 }
 
-fn format_refusal(refusal: Refusal) -> Text {
-  match refusal {
+fn format_refusal(take refusal: Refusal) -> Text {
+  match take refusal {
     :exists(number) => "ERR exists {number}\n"
     :no_group => "ERR no_group\n"
-    :has_members(members) => {
-      format_listing("ERR has_members {members.size}", members.map(mount => "member {mount}"))
-    }
+    :has_members(members) => format_members(members)
     :other_group(number) => "ERR other_group {number}\n"
     :not_member => "ERR not_member\n"
     :other_master(number) => "ERR other_master {number}\n"
@@ -63,8 +63,8 @@ fn format_refusal(refusal: Refusal) -> Text {
   }
 }
 
-fn format_finding(finding: Finding) -> Text {
-  match finding {
+fn format_finding(take finding: Finding) -> Text {
+  match take finding {
     :unused => "OK free\n"
     :in_use(usage) => format_usage(usage)
     :mount(shared, master) => "OK shared={shared else 0} master={master else 0}\n"
@@ -72,21 +72,24 @@ fn format_finding(finding: Finding) -> Text {
   }
 }
 
-fn format_usage(usage: Usage) -> Text {
+fn format_usage(take usage: Usage) -> Text {
   state = if usage.is_live { "live" } else { "held" }
-  format_listing(
-    "OK {state} group={usage.group} members={usage.member_count} slaves={usage.slaves.size}",
-    usage.slaves.map(slave => match slave.group {
-      some(group) => "slave {slave.mount} group={group}"
-      none => "slave {slave.mount}"
-    }),
-  )
+  var text =
+    "OK {state} group={usage.group} members={usage.member_count} slaves={usage.slaves.size}\n"
+  usage.slaves.sort_by(slave => slave.mount[..])
+  for slave in usage.slaves {
+    text.add(match slave.group {
+      some(group) => "slave {slave.mount} group={group}\n"
+      none => "slave {slave.mount}\n"
+    })
+  }
+
+  text
 }
 
-// The lines are sorted, so that a restart doesn't change a listing.
-fn format_listing(heading: Str, take lines: List<Text>) -> Text {
-  lines.sort()
-  var text = "{heading}\n"
-  for line in lines { text.add("{line}\n") }
+fn format_members(take members: List<Name>) -> Text {
+  var text = "ERR has_members {members.size}\n"
+  members.sort()
+  for mount in members { text.add("member {mount}\n") }
   text
 }
