@@ -5,9 +5,17 @@
   a group, and refuses that while it has members, so an empty group stays live until it's freed.
 - **How is a group identified?** Here it has a name that its agent chooses. If commands took the
   number, a late retry could free whichever group had been given that number since.
+- **Should `FREE` take the number as well as the name?** Here it takes just the name. So if its reply
+  is lost, and another agent creates a group of that name, sending it again frees that group while it
+  has no members. The other agent's `JOIN` then gets `no_group`, and it has to `CREATE` again.
 - **May a mount be both a member and a slave of one group?** Here it may. An agent that turns a member
   into a slave can then record the slave first, so that nobody frees the group in between.
 - **Who may connect?** The spec has no sign-in, so anyone who can reach the port may do everything.
+- **Should there be a time limit for reading a whole listing?** Here there's none, so a client or two
+  that read the longest ones very slowly keep other long listings waiting. A limit would cut them off.
+- **Should a log that's been cut short stop the server?** After a crash, it looks like an unfinished
+  write, so the server logs a warning and starts. If something else cut it, such as a bad copy, the lost
+  groups' numbers are issued again. The other damage that was tried stops it, with exit code 4.
 
 ## Rules that must always hold
 1. No two live groups ever share a number.
@@ -32,6 +40,7 @@
   isn't run.
 - 10,000 connections are served at once, if the hard limit on open files allows, and more wait. One is
   closed after 10 minutes of silence, or after 30 seconds in which it reads none of a waiting reply.
+  The network reports reading in steps of 128 KB or more, so reading less than that counts as none.
 - A reply that lists mounts waits until it would fit in 128 MB, beside the replies that clients haven't
   finished reading, or in 64 MB if memory is getting short. One of over 100 mounts also waits behind
   any that are waiting already. A `FREE` that succeeds lists none, so it never waits for a slow reader,

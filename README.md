@@ -40,7 +40,7 @@ In `WHO`, `held` means that the group was freed and the slaves that follow are w
 Any request may also get one of these:
 - `ERR syntax`: the line isn't a request. The connection is closed, and no later line is run.
 - `ERR unavailable`: the disk or memory is full or failing, and nothing was done.
-- `ERR in_doubt`: it may or may not have been done, as when there's no reply at all. Send it again: a repeated `CREATE` gives the group's number in `exists`, and a repeated `JOIN` or `SLAVE` changes nothing.
+- `ERR in_doubt`: it may or may not have been done, as when there's no reply at all. Send it again: a repeated `CREATE` gives the group's number in `exists`, and a repeated `JOIN` or `SLAVE` changes nothing. But a repeated `FREE` can end a new, empty group that has been given the same name meanwhile.
 
 You may send requests without waiting, and the replies come in order. Each succeeds or fails by itself, so wait for a `SLAVE`'s `OK` before you send the `FREE` that relies on it.
 
@@ -57,15 +57,15 @@ These hold for any number of groups and mounts, whatever commands or snapshot le
 - The rows of a snapshot never contradict each other. Restoring them in order gives the same groups, numbers, held names, members and slaves.
 - Parsing a line, running it and wording its reply never panic, unless memory or the numbers run out.
 
-The proofs about requests begin at a parsed command or query, and end at an answer that isn't worded yet. The proof about snapshots is about their rows, and not the file that holds them.
+The proofs about requests begin at a parsed command or query, and end at an answer that isn't worded yet. They don't cover the event loop, even for panics. The proof about snapshots is about their rows, and not the file that holds them.
 
 ## What's checked at run time
-- Each row of a snapshot is checked as it loads, and one that contradicts the earlier rows stops the server. That's tested on the built program, with nine kinds of contradiction.
+- Each row of a snapshot is checked as it loads, and one that contradicts the earlier rows stops the server, by a panic with exit code 101. That's tested on the built program, with nine kinds of contradiction.
 
 ## What's only tested
 - That each line runs the right command, and that the reply is worded and sorted correctly. These are compared with a plain model, on up to 25 groups and 80 mounts.
 - That a snapshot's rows reach the disk and come back, and that confirmed commands survive shutdowns, crashes, power failures and disk faults. Also that `DATA_THERE=1` refuses a missing folder, and that two servers can't share one.
 - Agents that send every kind of command at once, across a restart. One test checks the held counts at every step, and another that some one order of the requests explains all the replies.
-- The rest of the event loop: the order of replies, the longest line, slow readers, both timeouts, and shutting down.
+- The rest of the event loop: the order of replies, the longest line, slow readers, how much is listed at once, both timeouts, and shutting down.
 - That groups and mounts give their memory back when they're removed.
 - The limits, on the built program: the largest group, 10,000 connections, listings that wait while other requests go on, and which requests work when memory is short.
