@@ -9,6 +9,7 @@ import server/state_machine
 import ./contract
 import ./keeper { Keeper, Refusal }
 import ./links { links_to }
+import ./pages
 import ./pool
 import ./queries { Finding, Query }
 import ./terms { Name, Number, max_mounts_per_number }
@@ -51,24 +52,25 @@ pub fn submit(take requests: List<Request>) -> List<Reply> {
   tasks.uncanceled(forever, () => state_machine.call_all(Engine, requests))
 }
 
-// Returns how many mounts the reply would list if the request ran now, or none if it's not a kind
+// Returns how many names the reply would list if the request ran now, or none if it's not a kind
 // of request that lists any.
 pub fn listing_size(request: Request) -> Size? {
-  query: Query = match request {
-    :execute(:free(group)) => :count_members(group)
-    :look_up(:who(number)) => :count_slaves(number)
+  (query, max_size) = match request {
+    :execute(:free(group)) => (Query.count_members(group), max_mounts_per_number)
+    :look_up(:who(number)) => (Query.count_slaves(number), max_mounts_per_number)
+    :look_up(:machines(after)) => (Query.count_machines(after), pages.max_page_size)
     else => return none
   }
 
   finding = tasks.uncanceled(forever, () => state_machine.look_up(Engine, query)) catch _ {
-    return max_mounts_per_number  // The disk is failing, but may be back when the request runs.
+    return max_size  // The disk is failing, but may be back when the request runs.
   }
 
   :count(size) = finding else panic("a query for a count finds one")
   size
 }
 
-// Whether the request may make later listings longer, which it does by one mount at most.
+// Whether the request may make later listings longer, which it does by one name at most.
 pub fn adds_mount(request: Request) -> Bool { request is :execute(:join(_, _) | :slave(_, _)) }
 
 // When memory is short, only these commands are refused, so that agents can still make room.

@@ -29,12 +29,16 @@ test "every reply agrees with the model, with snapshots at any point" (steps: Li
   }
 }
 
+// These begin the names of mounts. The last two are on no machine, and the first two sort one way
+// as machines and the other way in their mounts' names.
+const prefixes: List<Text> = ["n1:", "n10:", "n1:n2:", "n2:", "n3:", ":n1:", "n1"]
+
 // Many of these names begin with others, which tries the order of listings too.
 fn random_line(edit rng: random.Rng) -> Text {
   group = "g{rng.below(25)}"
   index = rng.below(40)
   home = "g{index % 10}"  // A mount keeps to one group, so that a LEAVE often finds it there.
-  mount = "m{index}{if rng.below(4) == 0 { "!" } else { "" }}"
+  mount = "{prefixes[index % prefixes.size]}m{index}{if rng.below(4) == 0 { "!" } else { "" }}"
   match rng.below(10) {
     0 | 1 => "CREATE {group}"
     2 | 3 => "FREE {group}"
@@ -45,13 +49,18 @@ fn random_line(edit rng: random.Rng) -> Text {
   }
 }
 
+fn random_listing(edit rng: random.Rng) -> Text {
+  if rng.below(2) == 0 { "MACHINES" } else { "MACHINES n{rng.below(5)}" }
+}
+
 test "long runs with many groups and mounts agree with the model, across snapshots" {
   var rng = random.new(each(1..=4)), state = State {}, expected = Model.new()
   var held_numbers = 0
   for _ in 0..10 {
     for _ in 0..150 {
-      line = random_line(edit rng)
-      expect reply_to(edit state, line) == expected.apply(line)
+      for line in [random_line(edit rng), random_listing(edit rng)] {
+        expect reply_to(edit state, line) == expected.apply(line)
+      }
     }
 
     state = through_snapshot(state)
@@ -84,7 +93,7 @@ test "a snapshot keeps held numbers apart from a live group of the same name" {
 // ## Memory
 
 // A way to use memory, with the lines that add its i'th part and those that take that away again.
-type Load = groups | members | slaves | groups_with_mounts | held_numbers
+type Load = groups | members | slaves | groups_with_mounts | held_numbers | machines
 
 fn Load.additions(self, i: Int) -> List<Text> {
   match self {
@@ -93,6 +102,7 @@ fn Load.additions(self, i: Int) -> List<Text> {
     :slaves => ["SLAVE hub m{i}"]
     :groups_with_mounts => ["CREATE g{i}", "JOIN g{i} m{i}", "SLAVE g{i} m{i}"]
     :held_numbers => ["CREATE g{i}", "SLAVE g{i} m{i}", "FREE g{i}"]
+    :machines => ["JOIN hub n{i}:/a", "SLAVE hub big:/{i}"]
   }
 }
 
@@ -102,6 +112,7 @@ fn Load.removals(self, i: Int) -> List<Text> {
     :members => ["LEAVE hub m{i}"]
     :slaves | :held_numbers => ["UNSLAVE m{i}"]
     :groups_with_mounts => ["LEAVE g{i} m{i}", "UNSLAVE m{i}", "FREE g{i}"]
+    :machines => ["LEAVE hub n{i}:/a", "UNSLAVE big:/{i}"]
   }
 }
 

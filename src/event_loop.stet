@@ -5,8 +5,9 @@
 // gets no turn while it has a backlog of replies, so a client that's fast to write or slow to read
 // only holds itself up.
 //
-// The exception is a listing, which is a reply that lists mounts, and can take 52 MB. Its size is
-// found before its request runs, and the request waits until there's room for it.
+// The exception is a listing, which is a reply that lists mounts or machines, and can take 52 MB.
+// Its size is found before its request runs, and the request waits until there's room for it. A
+// machine that's listed counts as a mount.
 import conns { Conns }
 import net
 import tasks

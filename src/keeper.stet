@@ -1,5 +1,6 @@
 // The groups and their numbers, and the rules for changing them. Nothing here waits or uses a port.
 import ./links { Links, links_to }
+import ./machines { Machines }
 import ./peak { Peak }
 import ./pool { Pool }
 import ./terms { Name, Number, max_mounts_per_number, same_except }
@@ -22,6 +23,7 @@ pub type Keeper {
   pub readonly owners: Map<Number, Name> = Map(),
   pub readonly members: Links = Links.new(),  // Each shared mount, and its group's number.
   pub readonly slaves: Links = Links.new(),   // Each slave mount, and its master's number.
+  pub readonly machines: Machines = Machines.new(),
   pool: Pool = Pool.new(),
   groups_peak: Peak = Peak.new(),
   owners_peak: Peak = Peak.new(),
@@ -165,11 +167,12 @@ pub fn Keeper.join(edit self, group: Name, mount: Name) -> Number fails Refusal 
   number = @groups.get(group) else fail Refusal.no_group
   if @members.numbers.get(mount) is some(current) {
     if current != number { fail Refusal.other_group(current) }
-    return number
+  } else {
+    if @members.count(number) >= max_mounts_per_number { fail Refusal.full }
+    @members.add(mount, number)
   }
 
-  if @members.count(number) >= max_mounts_per_number { fail Refusal.full }
-  @members.add(mount, number)
+  @machines.record(mount)
   number
 }
 
@@ -188,6 +191,7 @@ pub fn Keeper.leave(edit self, group: Name, mount: Name) -> Size fails Refusal {
   number = @groups.get(group) else fail Refusal.no_group
   if @members.numbers.get(mount) != number { fail Refusal.not_member }
   @members.remove(mount)
+  if not @slaves.numbers.has(mount) { @machines.remove(mount) }
   @members.count(number)
 }
 
@@ -208,11 +212,12 @@ pub fn Keeper.add_slave(edit self, group: Name, mount: Name) -> Number fails Ref
   number = @groups.get(group) else fail Refusal.no_group
   if @slaves.numbers.get(mount) is some(current) {
     if current != number { fail Refusal.other_master(current) }
-    return number
+  } else {
+    if @slaves.count(number) >= max_mounts_per_number { fail Refusal.full }
+    @slaves.add(mount, number)
   }
 
-  if @slaves.count(number) >= max_mounts_per_number { fail Refusal.full }
-  @slaves.add(mount, number)
+  @machines.record(mount)
   number
 }
 
@@ -230,6 +235,7 @@ pub fn Keeper.remove_slave(edit self, mount: Name) -> Number fails Refusal {
   number = @slaves.numbers.get(mount) else fail Refusal.not_slave
   is_last_use = @held_count(number) == 1 and @live_group(number) is none
   @slaves.remove(mount)
+  if not @members.numbers.has(mount) { @machines.remove(mount) }
   if is_last_use { release(edit @owners, edit @owners_peak, edit @pool, number) }
   number
 }

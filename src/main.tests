@@ -338,6 +338,36 @@ test "an agent is told when a failing disk leaves its command in doubt" {
   })
 }
 
+// ## Machines
+
+test "a machine exists while any of its mounts is a member or a slave" {
+  with_server(() => {
+    _ = send("a", "CREATE red\nJOIN red plain\nJOIN red :/a\nSLAVE red :n1:/a")
+    expect send("a", "MACHINES") == "OK machines=0 listed=0"
+
+    _ = send("a", "JOIN red n1:\nJOIN red n1:a:b\nSLAVE red n1:a:b")
+    expect send("a", "MACHINES") == "OK machines=1 listed=1\nmachine n1 mounts=2"
+
+    (first, last) = each(("LEAVE red", "UNSLAVE"), ("UNSLAVE", "LEAVE red"))
+    _ = send("a", "LEAVE red n1:\n{first} n1:a:b")
+    expect send("a", "MACHINES") == "OK machines=1 listed=1\nmachine n1 mounts=1"
+    _ = send("a", "{last} n1:a:b")
+    expect send("a", "MACHINES") == "OK machines=0 listed=0"
+  })
+}
+
+test "machines are listed 1,000 at a time" {
+  with_server(() => {
+    names = List.filled_by(1_001, i => "n{i}")
+    _ = send("a", "CREATE red\n{names.map(name => "JOIN red {name}:/a").join("\n")}")
+    lines = names.sorted().map(name => "\nmachine {name} mounts=1")
+    expect send("a", "MACHINES") == "OK machines=1001 listed=1000{lines[..1_000].join("")}"
+    expect send("a", "MACHINES n0") == "OK machines=1001 listed=1000{lines[1..].join("")}"
+    expect send("a", "MACHINES n998x") == "OK machines=1001 listed=1\nmachine n999 mounts=1"
+    expect send("a", "MACHINES n999") == "OK machines=1001 listed=0"
+  })
+}
+
 // ## Starting
 
 test "with DATA_THERE=1, a missing data folder doesn't restart the numbers from 1" {

@@ -3,7 +3,13 @@
 
 // With so few names, generated steps often meet.
 pub type Group = red | green | blue
-pub type Mount = m1 | m2 | m3
+
+pub table Mount | path: Str {
+  m1            | "n1:/a"
+  m2            | "n1:/b"
+  m3            | "n10:/a"
+  m4            | "n1"
+}
 
 pub type Step =
   | create(Group)
@@ -17,19 +23,21 @@ pub fn Step.line(self) -> Text {
   match self {
     :create(group) => "CREATE {group.name}"
     :free(group) => "FREE {group.name}"
-    :join(group, mount) => "JOIN {group.name} {mount.name}"
-    :leave(group, mount) => "LEAVE {group.name} {mount.name}"
-    :slave(group, mount) => "SLAVE {group.name} {mount.name}"
-    :unslave(mount) => "UNSLAVE {mount.name}"
+    :join(group, mount) => "JOIN {group.name} {mount.path}"
+    :leave(group, mount) => "LEAVE {group.name} {mount.path}"
+    :slave(group, mount) => "SLAVE {group.name} {mount.path}"
+    :unslave(mount) => "UNSLAVE {mount.path}"
   }
 }
 
-// Three live groups and three slaves can use six numbers, so the seventh is always free.
-pub const max_number = 7
+// Three live groups and four slaves can use seven numbers, so the eighth is always free.
+pub const max_number = 8
 
 // Between them, these show the whole state.
 pub fn all_queries() -> List<Text> {
-  List.filled_by(max_number, i => "WHO {i + 1}") + Mount.all.map(mount => "TRACE {mount.name}")
+  List.filled_by(max_number, i => "WHO {i + 1}")
+    + Mount.all.map(mount => "TRACE {mount.path}")
+    + ["MACHINES"]
 }
 
 data LiveGroup { group: Text, number: Int }
@@ -58,6 +66,15 @@ fn Model.members_of(self, group: Str) -> List<Text> {
 
 fn Model.slaves_of(self, number: Int) -> List<Text> {
   @slaves.filter(each => each.master == number).map(each => each.mount).sorted()
+}
+
+// Every mount that's a member or a slave, once each and sorted.
+fn Model.mounts(self) -> List<Text> {
+  Set.of(@members.map(each => each.mount) + @slaves.map(each => each.mount)).keys().sorted()
+}
+
+fn Model.mounts_on(self, machine: Str) -> List<Text> {
+  @mounts().filter(mount => mount.starts_with("{machine}:"))
 }
 
 // Runs a request with any names in it, and returns its reply without the last line ending.
@@ -102,16 +119,22 @@ pub fn Model.apply(edit self, line: Str) -> Text {
       @slaves.retain(each => each.mount != mount)
       "OK {number} {@slaves_of(number).size}"
     }
+    else => @look_up(line)
+  }
+}
+
+fn Model.look_up(self, line: Str) -> Text {
+  match line.words().list() {
     ["WHO", number] => @who(number.to_int() else panic("WHO takes a number"))
     ["TRACE", mount] => @trace_mount(mount)
+    ["MACHINES"] => @list_machines("")
+    ["MACHINES", after] => @list_machines(after)
     else => panic("the test's lines are requests")
   }
 }
 
 // The replies to `all_queries`.
-pub fn Model.all_findings(self) -> List<Text> {
-  List.filled_by(max_number, i => @who(i + 1)) + Mount.all.map(mount => @trace_mount(mount.name))
-}
+pub fn Model.all_findings(self) -> List<Text> { all_queries().map(line => @look_up(line)) }
 
 fn Model.who(self, number: Int) -> Text {
   lines = @slaves_of(number).map(mount => match @group_of(mount) {
@@ -131,4 +154,15 @@ fn Model.who(self, number: Int) -> Text {
 fn Model.trace_mount(self, mount: Str) -> Text {
   shared = if @group_of(mount) is some(group) { @number_of(group) } else { none }
   "OK shared={shared else 0} master={@master_of(mount) else 0}"
+}
+
+fn Model.list_machines(self, after: Str) -> Text {
+  named = @mounts().filter(mount => mount.has(':') and not mount.starts_with(":"))
+  machines = Set.of(named.map(mount => Text(mount.cut(':').0))).keys().sorted()
+  lines = page(machines, after).map(name => "\nmachine {name} mounts={@mounts_on(name).size}")
+  "OK machines={machines.size} listed={lines.size}{lines.join("")}"
+}
+
+fn page(names: [Text], after: Str) -> List<Text> {
+  copy names.filter(name => name > after).first_items(1_000)
 }

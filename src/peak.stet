@@ -1,5 +1,9 @@
 // A Map or a Set keeps its room as it empties, and that counts against the memory limit. So each
 // one in the state has a Peak, which is told of every removal and gives the room back.
+import sorted { SortedMap }
+
+// The most entries that a SortedMap keeps in one block.
+const block_size = 512
 
 // The most entries that its collection has had since it was last shrunk.
 pub type Peak { size: Size = 0 }
@@ -16,6 +20,13 @@ pub fn Peak.trim_set<K: Key + Copy>(edit self, edit set: Set<K>) {
   claim identical(set.keys(), (old set).keys())
 
   if @has_halved(set.size) { set.shrink_to_fit() }
+}
+
+// A SortedMap frees its blocks as they empty, but not the spare room in its last. A copy has none.
+pub fn Peak.trim_sorted<K: Key + Ordered + Copy>(edit self, edit map: SortedMap<K, ()>) {
+  claim identical(map, old map)
+
+  if @has_halved(map.size) and map.size <= block_size { map = copy map }
 }
 
 // Shrinking copies what's left, so it waits until as many entries have been removed.

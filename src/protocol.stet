@@ -1,13 +1,13 @@
 // Turns a line into a request, and a reply into lines. README.md describes the protocol.
 import ./engine { Answer, Reply, Request }
 import ./keeper { Refusal }
-import ./queries { Finding, Usage }
-import ./terms { Name, Number, max_name_size }
+import ./queries { Finding, ListedMachine, Usage }
+import ./terms { MachineName, Name, Number, max_name_size }
 
 // The longest line, with its ending. It has room for a command and two names.
 pub const max_line_size = 1_024
 
-// The longest line that a listing has for one mount.
+// The longest line that a listing has for one mount or machine.
 pub const max_listed_size = "slave  group=\n".size + 2 * max_name_size
 
 // The reply to a line that isn't a request.
@@ -25,6 +25,8 @@ pub fn parse(line: [u8]) -> Request? {
     ["UNSLAVE", mount] => :execute(:unslave(try Name.of(mount)))
     ["WHO", number] => :look_up(:who(try Number.of(try number.parse_digits(10))))
     ["TRACE", mount] => :look_up(:trace(try Name.of(mount)))
+    ["MACHINES"] => :look_up(:machines(none))
+    ["MACHINES", after] => :look_up(:machines(try MachineName.of(after)))
     else => none
   }
 }
@@ -68,6 +70,7 @@ fn format_finding(take finding: Finding) -> Text {
     :unused => "OK free\n"
     :in_use(usage) => format_usage(usage)
     :mount(shared, master) => "OK shared={shared else 0} master={master else 0}\n"
+    :machines(total, page) => format_machines(total, page)
     :count(count) => "OK {count}\n"
   }
 }
@@ -91,5 +94,14 @@ fn format_members(take members: List<Name>) -> Text {
   var text = "ERR has_members {members.size}\n"
   members.sort()
   for mount in members { text.add("member {mount}\n") }
+  text
+}
+
+fn format_machines(total: Size, page: [ListedMachine]) -> Text {
+  var text = "OK machines={total} listed={page.size}\n"
+  for machine in page {
+    text.add("machine {machine.name} mounts={machine.mount_count}\n")
+  }
+
   text
 }

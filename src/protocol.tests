@@ -9,6 +9,10 @@ test is_request {
   "create red"                       => false
   "CREATE red green"                 => false
   "SLAVE red"                        => false
+  "MACHINES"                         => true
+  "MACHINES n1"                      => true
+  "MACHINES n1:/a"                   => false
+  "MACHINES n1 n2"                   => false
   "WHO 0"                            => false
   "WHO -1"                           => false
   "WHO 9223372036854775808"          => false

@@ -1,21 +1,31 @@
 // The questions that operators can ask, and those that tell the server how long a listing would be.
 import ./keeper { Keeper }
 import ./links { links_to }
-import ./terms { Name, Number }
+import ./pages
+import ./terms { MachineName, Name, Number }
 
 pub type Query =
   | who(Number)
   | trace(mount: Name)
+  | machines(after: MachineName?)
   | count_members(group: Name)
   | count_slaves(Number)
+  | count_machines(after: MachineName?)
 
-pub type Finding = unused | in_use(Usage) | mount(shared: Number?, master: Number?) | count(Size)
+pub type Finding =
+  | unused
+  | in_use(Usage)
+  | mount(shared: Number?, master: Number?)
+  | machines(total: Size, page: List<ListedMachine>)
+  | count(Size)
 
 // What names a number. If its group isn't live, the slaves are why it's still held.
 pub data Usage { group: Name, is_live: Bool, member_count: Size, slaves: List<Slave> }
 
 // A slave may also be a member of a group, to which it passes on what its master sends.
 pub data Slave { mount: Name, group: Name? }
+
+pub data ListedMachine { name: MachineName, mount_count: Size }
 
 pub fn look_up(keeper: Keeper, query: Query) -> Finding {
   claim never panics
@@ -37,15 +47,19 @@ pub fn look_up(keeper: Keeper, query: Query) -> Finding {
     :count_slaves(number) => {
       result is :count(count) and count == links_to(keeper.slaves.numbers, number)
     }
+    :machines(_) => result is :machines(_, _)
+    :count_machines(_) => result is :count(_)
   }
 
   match query {
     :who(number) => :in_use(usage(keeper, number) else return :unused)
     :trace(mount) => :mount(keeper.members.numbers.get(mount), keeper.slaves.numbers.get(mount))
+    :machines(after) => list_machines(keeper, after)
     :count_members(group) => {
       :count(keeper.members.count(keeper.groups.get(group) else return :count(0)))
     }
     :count_slaves(number) => :count(keeper.slaves.count(number))
+    :count_machines(after) => :count(pages.size(keeper.machines.by_name, after))
   }
 }
 
@@ -87,4 +101,16 @@ fn usage(keeper: Keeper, number: Number) -> Usage? {
 
 fn group_of(keeper: Keeper, mount: Name) -> Name? {
   keeper.live_group(try keeper.members.numbers.get(mount))
+}
+
+// ## Machines
+
+fn list_machines(keeper: Keeper, after: MachineName?) -> Finding {
+  by_name = keeper.machines.by_name
+  page = pages.names(by_name, after).map(name => {
+    machine = by_name.get(name) else panic("a page's names are in its map")
+    ListedMachine { name, mount_count: machine.mounts.size }
+  })
+
+  :machines(by_name.size, page)
 }

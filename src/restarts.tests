@@ -50,9 +50,9 @@ fn restart(stop: Stop) {
 
 // Between them, these race a JOIN, a LEAVE, a SLAVE and an UNSLAVE against a FREE and a CREATE.
 const openings: List<List<Text>> = [
-  ["JOIN red m1", "SLAVE green m1", "LEAVE red m1", "FREE red"],
-  ["FREE red", "CREATE blue", "JOIN blue m1", "UNSLAVE m3"],
-  ["LEAVE green m2", "FREE green", "CREATE red", "JOIN red m2"],
+  ["JOIN red n1:/a", "SLAVE green n1:/a", "LEAVE red n1:/a", "FREE red"],
+  ["FREE red", "CREATE blue", "JOIN blue n1:/a", "UNSLAVE n10:/a"],
+  ["LEAVE green n1:/b", "FREE green", "CREATE red", "JOIN red n1:/b"],
 ]
 
 test "agents that act at once across a restart get replies that one order of requests explains" (
@@ -62,7 +62,8 @@ test "agents that act at once across a restart get replies that one order of req
   stop: Stop,
 ) {
   scenarios.run(main.main, settings: ["--listen", "127.0.0.1:8090"], () => {
-    setup = run_agent("setup", ["CREATE red", "CREATE green", "JOIN green m2", "SLAVE red m3"])
+    setup =
+      run_agent("setup", ["CREATE red", "CREATE green", "JOIN green n1:/b", "SLAVE red n10:/a"])
     set_disk_fault(:slow(30ms))  // The restart then often finds a command that's being saved.
     scripts = [first, second, third]
     (agents, _) = tasks.all(

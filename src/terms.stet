@@ -16,6 +16,12 @@ fn is_name(text: Str) -> Bool {
   1 <= text.size <= max_name_size and text.bytes.all(byte => byte is '!'..='~')
 }
 
+// A machine's name is what comes before the first colon in the names of its mounts.
+pub type MachineName = Text where is_name(it) and not it.has(':')
+
+// Returns none if the mount's name has no colon, or begins with one.
+pub fn machine_of(mount: Name) -> MachineName? { MachineName.of(mount[..try mount.find(':')]) }
+
 // True if the two maps agree on every name but this one.
 pub spec fn same_except(name: Name, before: Map<Name, Number>, after: Map<Name, Number>) -> Bool {
   every other: Name { other == name or after.get(other) == before.get(other) }
