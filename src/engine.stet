@@ -9,10 +9,11 @@ import server/state_machine
 import ./contract
 import ./keeper { Keeper, Refusal }
 import ./links { links_to }
+import ./machines { Machine, Machines, StampCount }
 import ./pages
 import ./pool
 import ./queries { Finding, Query }
-import ./terms { Name, Number, max_mounts_per_number }
+import ./terms { MachineName, Name, Number, Stamp, machine_of, max_mounts_per_number }
 
 pub type Command =
   | create(group: Name)
@@ -59,6 +60,7 @@ pub fn listing_size(request: Request) -> Size? {
     :execute(:free(group)) => (Query.count_members(group), max_mounts_per_number)
     :look_up(:who(number)) => (Query.count_slaves(number), max_mounts_per_number)
     :look_up(:machines(after)) => (Query.count_machines(after), pages.max_page_size)
+    :look_up(:mounts(machine, after)) => (Query.count_mounts(machine, after), pages.max_page_size)
     else => return none
   }
 

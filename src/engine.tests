@@ -49,8 +49,16 @@ fn random_line(edit rng: random.Rng) -> Text {
   }
 }
 
+fn random_machine(edit rng: random.Rng) -> Text { "n{[0, 1, 2, 3, 10][rng.below(5)]}" }
+
 fn random_listing(edit rng: random.Rng) -> Text {
-  if rng.below(2) == 0 { "MACHINES" } else { "MACHINES n{rng.below(5)}" }
+  machine = random_machine(edit rng)
+  match rng.below(4) {
+    0 => "MACHINES"
+    1 => "MACHINES {machine}"
+    2 => "MOUNTS {machine}"
+    else => "MOUNTS {machine} {random_machine(edit rng)}:m{rng.below(40)}"
+  }
 }
 
 test "long runs with many groups and mounts agree with the model, across snapshots" {
@@ -88,6 +96,32 @@ test "a snapshot keeps held numbers apart from a live group of the same name" {
   expect reply_to(edit state, "WHO 2") == "OK held group=g members=0 slaves=1\nslave s1"
   expect reply_to(edit state, "WHO 3") == "OK held group=g members=0 slaves=1\nslave s2"
   expect reply_to(edit state, "CREATE y") == "OK 4"
+}
+
+test "a snapshot from before there were stamps gives its machines stamps that last" {
+  rows: List<SnapshotRow> = [
+    :group("old", 2),
+    :slave("old", "n2:/a"),
+    :freed("old"),
+    :group("web", 1),
+    :member("web", "n1:/a"),
+    :member("web", "plain"),
+    :slave("web", "n1:/a"),
+  ]
+  var state = State {}, after_crash = State {}
+  for row in rows {
+    state.restore(row)
+    after_crash.restore(row)
+  }
+
+  expect reply_to(edit state, "MACHINES")
+    == "OK machines=2 listed=2\nmachine n1 mounts=1\nmachine n2 mounts=1"
+
+  var after_shutdown = through_snapshot(state)
+  for line in ["MOUNTS n1", "MOUNTS n2"] {
+    expect reply_to(edit after_crash, line) == reply_to(edit state, line)
+    expect reply_to(edit after_shutdown, line) == reply_to(edit state, line)
+  }
 }
 
 // ## Memory

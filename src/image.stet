@@ -7,10 +7,19 @@ spec data Image {
   owners: SpecMap<Number, Name>,
   members: SpecMap<Name, Number>,
   slaves: SpecMap<Name, Number>,
+  stamps: SpecMap<MachineName, Int>,
+  last_stamp: Int,
 }
 
 spec fn empty_image() -> Image {
-  Image { groups: SpecMap(), owners: SpecMap(), members: SpecMap(), slaves: SpecMap() }
+  Image {
+    groups: SpecMap(),
+    owners: SpecMap(),
+    members: SpecMap(),
+    slaves: SpecMap(),
+    stamps: SpecMap(),
+    last_stamp: 0,
+  }
 }
 
 spec fn image_of(keeper: Keeper) -> Image {
@@ -19,7 +28,14 @@ spec fn image_of(keeper: Keeper) -> Image {
     owners: SpecMap.of(keeper.owners),
     members: SpecMap.of(keeper.members.numbers),
     slaves: SpecMap.of(keeper.slaves.numbers),
+    stamps: stamps_of(keeper.machines.by_name.entries()),
+    last_stamp: keeper.machines.last_stamp,
   }
+}
+
+spec fn stamps_of(entries: [sorted.Entry<MachineName, Machine>]) -> SpecMap<MachineName, Int> {
+  last = entries.last() else return SpecMap()
+  stamps_of(entries[..entries.size - 1]).with_entry(last.key, last.value.stamp)
 }
 
 spec fn link_count(links: SpecMap<Name, Number>, number: Number) -> Int {
@@ -42,6 +58,8 @@ spec fn Image.accepts(self, row: SnapshotRow) -> Bool {
         and (every mount: Name { @members.get(mount) != number })
         and any mount: Name { @slaves.get(mount) == number }
     }
+    :stamp(machine, _) => @stamps.has(machine)
+    :last_stamp(last) => every machine: MachineName { (@stamps.get(machine) else 0) <= last }
   }
 }
 
@@ -54,14 +72,25 @@ spec fn Image.with_row(self, row: SnapshotRow) -> Image {
     }
     :member(group, mount) => {
       number = @groups.get(group) else return self
-      Image { ..self, members: @members.with_entry(mount, number) }
+      Image { ..self, members: @members.with_entry(mount, number) }.stamped(mount)
     }
     :slave(group, mount) => {
       number = @groups.get(group) else return self
-      Image { ..self, slaves: @slaves.with_entry(mount, number) }
+      Image { ..self, slaves: @slaves.with_entry(mount, number) }.stamped(mount)
     }
     :freed(group) => Image { ..self, groups: @groups.without(group) }
+    :stamp(machine, stamp) => @with_stamp(machine, stamp)
+    :last_stamp(last) => Image { ..self, last_stamp: last }
   }
+}
+
+spec fn Image.stamped(self, mount: Name) -> Image {
+  machine = machine_of(mount) else return self
+  @with_stamp(machine, @last_stamp + 1)
+}
+
+spec fn Image.with_stamp(self, machine: MachineName, stamp: Int) -> Image {
+  Image { ..self, stamps: @stamps.with_entry(machine, stamp), last_stamp: max(@last_stamp, stamp) }
 }
 
 // The image that the rows lead to, or none if one of them isn't accepted.

@@ -1,9 +1,9 @@
 // The groups and their numbers, and the rules for changing them. Nothing here waits or uses a port.
 import ./links { Links, links_to }
-import ./machines { Machines }
+import ./machines { Machines, StampCount }
 import ./peak { Peak }
 import ./pool { Pool }
-import ./terms { Name, Number, max_mounts_per_number, same_except }
+import ./terms { MachineName, Name, Number, Stamp, max_mounts_per_number, same_except }
 
 // Why a command was refused.
 pub type Refusal =
@@ -246,4 +246,15 @@ spec fn can_link(links: Links, mount: Name, number: Number) -> Bool {
     some(current) => current == number
     none => links_to(links.numbers, number) < max_mounts_per_number
   }
+}
+
+// ## Machines
+
+// These two are only for restoring a snapshot. They return false if its rows disagree.
+pub fn Keeper.restore_stamp(edit self, machine: MachineName, stamp: Stamp) -> Bool {
+  @machines.restore_stamp(machine, stamp)
+}
+
+pub fn Keeper.restore_last_stamp(edit self, last_stamp: StampCount) -> Bool {
+  @machines.restore_last_stamp(last_stamp)
 }

@@ -18,6 +18,18 @@ fn send(connection: Str, lines: Str) -> Text {
   write_bytes(connection, "{lines}\n", 10s).bytes().utf8_lossy().trim_end()
 }
 
+type Stop = shutdown | crash | power_failure
+
+fn restart(stop: Stop) {
+  match stop {
+    :shutdown => send_sigterm()
+    :crash => kill()
+    :power_failure => power_loss()
+  }
+
+  start([])
+}
+
 test "groups are numbered from 1, and a name is only created once" {
   with_server(() => {
     expect send("a", "CREATE red\nCREATE green") == "OK 1\nOK 2"
@@ -368,6 +380,54 @@ test "machines are listed 1,000 at a time" {
   })
 }
 
+fn stamp_of(connection: Str, machine: Str) -> Int {
+  reply = send(connection, "MOUNTS {machine}")
+  reply.words().get(2)?.strip_prefix("stamp=")?.to_int() else panic("there's no stamp in {reply}")
+}
+
+test "a stamp changes just when one of the machine's mounts is recorded" {
+  with_server(() => {
+    _ = send("a", "CREATE red\nCREATE green\nJOIN red n1:/a\nSLAVE red n1:/b\nSLAVE green n1:/c")
+    before = stamp_of("a", "n1")
+    (line, changes) = each(
+      ("JOIN red n1:/a", true),
+      ("JOIN red n1:/b", true),
+      ("SLAVE red n1:/b", true),
+      ("SLAVE red n1:/d", true),
+      ("JOIN green n1:/a", false),
+      ("SLAVE green n1:/b", false),
+      ("JOIN blue n1:/d", false),
+      ("JOIN red n10:/a", false),
+      ("SLAVE red n1", false),
+      ("LEAVE red n1:/a", false),
+      ("UNSLAVE n1:/b", false),
+      ("FREE green", false),
+    )
+    _ = send("a", line)
+    expect (stamp_of("a", "n1") != before) == changes
+  })
+}
+
+test "a restart keeps a stamp, and a machine that comes back gets none of its earlier ones" {
+  with_server(() => {
+    stop = each(Stop.shutdown, Stop.crash, Stop.power_failure)
+    _ = send("a", "CREATE red")
+    var earlier = Set<Int>()
+    for round in 0..3 {
+      for _ in 0..2 {
+        expect send("before-{round}", "JOIN red n1:/a") == "OK 1"
+        expect earlier.add(stamp_of("before-{round}", "n1"))
+      }
+
+      stamp = stamp_of("before-{round}", "n1")
+      restart(stop)
+      expect stamp_of("after-{round}", "n1") == stamp
+      expect send("after-{round}", "LEAVE red n1:/a\nMOUNTS n1") == "OK 0\nERR no_machine"
+      restart(stop)
+    }
+  })
+}
+
 // ## Starting
 
 test "with DATA_THERE=1, a missing data folder doesn't restart the numbers from 1" {
@@ -397,7 +457,6 @@ test "a second server can't issue numbers from the same data" {
 
 fn all_findings(connection: Str) -> Text { send(connection, model.all_queries().join("\n")) }
 
-type Stop = shutdown | crash | power_failure
 type Lifetimes = List<(List<Step>, Stop)> where it.size <= 4
 
 test "the server agrees with the model across restarts" (lifetimes: Lifetimes) {
@@ -409,13 +468,7 @@ test "the server agrees with the model across restarts" (lifetimes: Lifetimes) {
         expect replies == steps.map(step => expected.apply(step.line())).join("\n")
       }
 
-      match stop {
-        :shutdown => send_sigterm()
-        :crash => kill()
-        :power_failure => power_loss()
-      }
-
-      start([])
+      restart(stop)
       expect all_findings("operator-{index}") == expected.all_findings().join("\n")
     }
   })

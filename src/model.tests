@@ -3,6 +3,7 @@
 
 // With so few names, generated steps often meet.
 pub type Group = red | green | blue
+pub type Machine = n1 | n10
 
 pub table Mount | path: Str {
   m1            | "n1:/a"
@@ -38,13 +39,19 @@ pub fn all_queries() -> List<Text> {
   List.filled_by(max_number, i => "WHO {i + 1}")
     + Mount.all.map(mount => "TRACE {mount.path}")
     + ["MACHINES"]
+    + Machine.all.map(machine => "MOUNTS {machine.name}")
 }
 
 data LiveGroup { group: Text, number: Int }
 data Member { mount: Text, group: Text }
 data Slave { mount: Text, master: Int, master_group: Text }
 
-pub type Model { live: List<LiveGroup> = [], members: List<Member> = [], slaves: List<Slave> = [] }
+pub type Model {
+  live: List<LiveGroup> = [],
+  members: List<Member> = [],
+  slaves: List<Slave> = [],
+  recorded: List<Text> = [],  // The mount of each JOIN and SLAVE that has succeeded.
+}
 
 pub fn Model.new() -> Model { Model {} }
 
@@ -77,6 +84,15 @@ fn Model.mounts_on(self, machine: Str) -> List<Text> {
   @mounts().filter(mount => mount.starts_with("{machine}:"))
 }
 
+// The server may pick any stamps. This picks the same ones, so that replies can be compared.
+pub fn Model.stamp_of(self, machine: Str) -> Int? {
+  if @mounts_on(machine).is_empty() { return none }
+  stamped = @recorded.filter(mount => has_machine(mount))
+  (try stamped.find_last_where(mount => mount.starts_with("{machine}:"))) + 1
+}
+
+fn has_machine(mount: Str) -> Bool { mount.has(':') and not mount.starts_with(":") }
+
 // Runs a request with any names in it, and returns its reply without the last line ending.
 pub fn Model.apply(edit self, line: Str) -> Text {
   match line.words().list() {
@@ -99,6 +115,7 @@ pub fn Model.apply(edit self, line: Str) -> Text {
       current = @group_of(mount) else Text(group)
       if current != group { return "ERR other_group {@number_of(current) else 0}" }
       @members.push_unique(Member { mount, group })
+      @recorded.push(mount)
       "OK {number}"
     }
     ["LEAVE", group, mount] => {
@@ -112,6 +129,7 @@ pub fn Model.apply(edit self, line: Str) -> Text {
       current = @master_of(mount) else number
       if current != number { return "ERR other_master {current}" }
       @slaves.push_unique(Slave { mount, master: number, master_group: group })
+      @recorded.push(mount)
       "OK {number}"
     }
     ["UNSLAVE", mount] => {
@@ -129,6 +147,8 @@ fn Model.look_up(self, line: Str) -> Text {
     ["TRACE", mount] => @trace_mount(mount)
     ["MACHINES"] => @list_machines("")
     ["MACHINES", after] => @list_machines(after)
+    ["MOUNTS", machine] => @list_mounts(machine, "")
+    ["MOUNTS", machine, after] => @list_mounts(machine, after)
     else => panic("the test's lines are requests")
   }
 }
@@ -157,10 +177,17 @@ fn Model.trace_mount(self, mount: Str) -> Text {
 }
 
 fn Model.list_machines(self, after: Str) -> Text {
-  named = @mounts().filter(mount => mount.has(':') and not mount.starts_with(":"))
+  named = @mounts().filter(mount => has_machine(mount))
   machines = Set.of(named.map(mount => Text(mount.cut(':').0))).keys().sorted()
   lines = page(machines, after).map(name => "\nmachine {name} mounts={@mounts_on(name).size}")
   "OK machines={machines.size} listed={lines.size}{lines.join("")}"
+}
+
+fn Model.list_mounts(self, machine: Str, after: Str) -> Text {
+  stamp = @stamp_of(machine) else return "ERR no_machine"
+  mounts = @mounts_on(machine)
+  lines = page(mounts, after).map(name => "\nmount {name} {@trace_mount(name).trim_prefix("OK ")}")
+  "OK mounts={mounts.size} stamp={stamp} listed={lines.size}{lines.join("")}"
 }
 
 fn page(names: [Text], after: Str) -> List<Text> {

@@ -1,8 +1,8 @@
 // Turns a line into a request, and a reply into lines. README.md describes the protocol.
 import ./engine { Answer, Reply, Request }
 import ./keeper { Refusal }
-import ./queries { Finding, ListedMachine, Usage }
-import ./terms { MachineName, Name, Number, max_name_size }
+import ./queries { Finding, ListedMachine, ListedMount, Usage }
+import ./terms { MachineName, Name, Number, Stamp, max_name_size }
 
 // The longest line, with its ending. It has room for a command and two names.
 pub const max_line_size = 1_024
@@ -27,6 +27,8 @@ pub fn parse(line: [u8]) -> Request? {
     ["TRACE", mount] => :look_up(:trace(try Name.of(mount)))
     ["MACHINES"] => :look_up(:machines(none))
     ["MACHINES", after] => :look_up(:machines(try MachineName.of(after)))
+    ["MOUNTS", machine] => :look_up(:mounts(try MachineName.of(machine), none))
+    ["MOUNTS", machine, after] => :look_up(:mounts(try MachineName.of(machine), try Name.of(after)))
     else => none
   }
 }
@@ -71,6 +73,8 @@ fn format_finding(take finding: Finding) -> Text {
     :in_use(usage) => format_usage(usage)
     :mount(shared, master) => "OK shared={shared else 0} master={master else 0}\n"
     :machines(total, page) => format_machines(total, page)
+    :mounts(total, stamp, page) => format_mounts(total, stamp, page)
+    :no_machine => "ERR no_machine\n"
     :count(count) => "OK {count}\n"
   }
 }
@@ -101,6 +105,15 @@ fn format_machines(total: Size, page: [ListedMachine]) -> Text {
   var text = "OK machines={total} listed={page.size}\n"
   for machine in page {
     text.add("machine {machine.name} mounts={machine.mount_count}\n")
+  }
+
+  text
+}
+
+fn format_mounts(total: Size, stamp: Stamp, page: [ListedMount]) -> Text {
+  var text = "OK mounts={total} stamp={stamp} listed={page.size}\n"
+  for mount in page {
+    text.add("mount {mount.name} shared={mount.shared else 0} master={mount.master else 0}\n")
   }
 
   text

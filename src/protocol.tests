@@ -13,6 +13,12 @@ test is_request {
   "MACHINES n1"                      => true
   "MACHINES n1:/a"                   => false
   "MACHINES n1 n2"                   => false
+  "MOUNTS"                           => false
+  "MOUNTS n1"                        => true
+  "MOUNTS n1 n2:/a"                  => true
+  "MOUNTS n1:/a"                     => false
+  "MOUNTS :"                         => false
+  "MOUNTS n1 {"x".repeat(256)}"      => false
   "WHO 0"                            => false
   "WHO -1"                           => false
   "WHO 9223372036854775808"          => false

@@ -2,21 +2,25 @@
 import ./keeper { Keeper }
 import ./links { links_to }
 import ./pages
-import ./terms { MachineName, Name, Number }
+import ./terms { MachineName, Name, Number, Stamp }
 
 pub type Query =
   | who(Number)
   | trace(mount: Name)
   | machines(after: MachineName?)
+  | mounts(machine: MachineName, after: Name?)
   | count_members(group: Name)
   | count_slaves(Number)
   | count_machines(after: MachineName?)
+  | count_mounts(machine: MachineName, after: Name?)
 
 pub type Finding =
   | unused
   | in_use(Usage)
   | mount(shared: Number?, master: Number?)
   | machines(total: Size, page: List<ListedMachine>)
+  | mounts(total: Size, stamp: Stamp, page: List<ListedMount>)
+  | no_machine
   | count(Size)
 
 // What names a number. If its group isn't live, the slaves are why it's still held.
@@ -26,6 +30,7 @@ pub data Usage { group: Name, is_live: Bool, member_count: Size, slaves: List<Sl
 pub data Slave { mount: Name, group: Name? }
 
 pub data ListedMachine { name: MachineName, mount_count: Size }
+pub data ListedMount { name: Name, shared: Number?, master: Number? }
 
 pub fn look_up(keeper: Keeper, query: Query) -> Finding {
   claim never panics
@@ -48,18 +53,24 @@ pub fn look_up(keeper: Keeper, query: Query) -> Finding {
       result is :count(count) and count == links_to(keeper.slaves.numbers, number)
     }
     :machines(_) => result is :machines(_, _)
-    :count_machines(_) => result is :count(_)
+    :mounts(_, _) => result is :mounts(_, _, _) | :no_machine
+    :count_machines(_) | :count_mounts(_, _) => result is :count(_)
   }
 
   match query {
     :who(number) => :in_use(usage(keeper, number) else return :unused)
     :trace(mount) => :mount(keeper.members.numbers.get(mount), keeper.slaves.numbers.get(mount))
     :machines(after) => list_machines(keeper, after)
+    :mounts(machine, after) => list_mounts(keeper, machine, after)
     :count_members(group) => {
       :count(keeper.members.count(keeper.groups.get(group) else return :count(0)))
     }
     :count_slaves(number) => :count(keeper.slaves.count(number))
     :count_machines(after) => :count(pages.size(keeper.machines.by_name, after))
+    :count_mounts(machine, after) => {
+      found = keeper.machines.by_name.get(machine) else return :count(0)
+      :count(pages.size(found.mounts, after))
+    }
   }
 }
 
@@ -113,4 +124,15 @@ fn list_machines(keeper: Keeper, after: MachineName?) -> Finding {
   })
 
   :machines(by_name.size, page)
+}
+
+fn list_mounts(keeper: Keeper, machine: MachineName, after: Name?) -> Finding {
+  found = keeper.machines.by_name.get(machine) else return :no_machine
+  page = pages.names(found.mounts, after).map(name => ListedMount {
+    name,
+    shared: keeper.members.numbers.get(name),
+    master: keeper.slaves.numbers.get(name),
+  })
+
+  :mounts(found.mounts.size, found.stamp, page)
 }

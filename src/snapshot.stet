@@ -8,6 +8,11 @@ type SnapshotRow =
   | member(group: Name, mount: Name)
   | slave(group: Name, mount: Name)
   | freed(group: Name)
+  // Restoring a member or a slave gives its machine a stamp, and these then put the saved ones
+  // back. A snapshot from before there were stamps lacks them, and gets the same stamps at every
+  // start.
+  | stamp(machine: MachineName, stamp: Stamp)
+  | last_stamp(StampCount)
 
 SnapshotRow is Bytes
 
@@ -58,6 +63,16 @@ fn save_rows(keeper: Keeper, edit saved: ProofOnly<Transcript>, save: fn(take Sn
 
     save_group(keeper, group, number, edit saved, save)
   }
+
+  save_stamps(keeper.machines, edit saved, save)
+}
+
+fn save_stamps(machines: Machines, edit saved: ProofOnly<Transcript>, save: fn(take SnapshotRow)) {
+  for entry in machines.by_name.iter() {
+    save_row(:stamp(entry.key, entry.value.stamp), edit saved, save)
+  }
+
+  save_row(:last_stamp(machines.last_stamp), edit saved, save)
 }
 
 fn save_group(
@@ -127,5 +142,7 @@ fn restore_row(edit keeper: Keeper, row: SnapshotRow) {
     :member(group, mount) => _ = keeper.join(group, mount)
     :slave(group, mount) => _ = keeper.add_slave(group, mount)
     :freed(group) => _ = keeper.free(group)
+    :stamp(machine, stamp) => if not keeper.restore_stamp(machine, stamp) { fail Contradiction {} }
+    :last_stamp(stamp) => if not keeper.restore_last_stamp(stamp) { fail Contradiction {} }
   }
 }

@@ -19,6 +19,9 @@ fn is_name(text: Str) -> Bool {
 // A machine's name is what comes before the first colon in the names of its mounts.
 pub type MachineName = Text where is_name(it) and not it.has(':')
 
+// Marks the last time that one of a machine's mounts was recorded.
+pub type Stamp = Int where it >= 1
+
 // Returns none if the mount's name has no colon, or begins with one.
 pub fn machine_of(mount: Name) -> MachineName? { MachineName.of(mount[..try mount.find(':')]) }
 

@@ -10,6 +10,8 @@ type ForgedRow =
   | member(group: Text, mount: Text)
   | slave(group: Text, mount: Text)
   | freed(group: Text)
+  | stamp(machine: Text, stamp: Int)
+  | last_stamp(Int)
 
 ForgedRow is Bytes
 
@@ -51,6 +53,9 @@ const sound_rows: List<ForgedRow> = [
   :group("red", 1),
   :member("red", "m"),
   :group("green", 4),
+  :slave("green", "n1:/a"),
+  :stamp("n1", 7),
+  :last_stamp(9),
 ]
 
 const contradictions: List<ForgedRow> = [
@@ -63,6 +68,8 @@ const contradictions: List<ForgedRow> = [
   :slave("red", "s"),     // a slave of two masters
   :freed("red"),          // a freed group that has members
   :freed("gone"),         // a group that's freed twice
+  :stamp("n2", 8),        // a stamp for a machine with no mounts
+  :last_stamp(6),         // a stamp that would be issued again
 ]
 
 fn server_on(folder: Path) -> exec.Command {
