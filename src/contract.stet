@@ -3,7 +3,7 @@
 import ./engine { Answer, Command }
 import ./keeper { Keeper, Refusal }
 import ./links { links_to }
-import ./terms { Name, Number, same_except }
+import ./terms { MachineName, Name, Number, machine_of, same_except }
 
 // README.md's limit. It's written out again so that a slip in the code's constant is caught.
 const promised_mounts_per_number = 100_000
@@ -23,6 +23,7 @@ pub spec fn is_allowed(keeper: Keeper, command: Command) -> Bool {
       keeper.groups.get(group) is some(number) and may_link(slaves, mount, number)
     }
     :unslave(mount) => slaves.has(mount)
+    :drop(machine, stamp) => keeper.machines.stamp_of(machine) == stamp
   }
 }
 
@@ -56,6 +57,11 @@ pub spec fn is_right_refusal(keeper: Keeper, command: Command, refusal: Refusal)
       none => refusal is :full
     }
     :unslave(_) => refusal is :not_slave
+    :drop(machine, _) => if keeper.has_machine(machine) {
+      refusal is :stale
+    } else {
+      refusal is :no_machine
+    }
   }
 }
 
@@ -82,6 +88,38 @@ pub spec fn is_right_change(before: Keeper, command: Command, after: Keeper) -> 
     :unslave(mount) => {
       not after.slaves.numbers.has(mount) and changes_only_slave(before, mount, after)
     }
+    :drop(machine, _) => {
+      drops_links(before.members.numbers, machine, after.members.numbers)
+        and drops_links(before.slaves.numbers, machine, after.slaves.numbers)
+        and every group: Name {
+          if before.groups.get(group) is some(number) and has_all_members(before, machine, number) {
+            not after.groups.has(group)
+          } else {
+            after.groups.get(group) == before.groups.get(group)
+          }
+        }
+    }
+  }
+}
+
+spec fn drops_links(
+  before: Map<Name, Number>,
+  machine: MachineName,
+  after: Map<Name, Number>,
+) -> Bool {
+  every mount: Name {
+    if machine_of(mount) == machine {
+      not after.has(mount)
+    } else {
+      after.get(mount) == before.get(mount)
+    }
+  }
+}
+
+// True if the number's group has members, and they're all on this machine.
+pub spec fn has_all_members(keeper: Keeper, machine: MachineName, number: Number) -> Bool {
+  links_to(keeper.members.numbers, number) > 0 and every mount, each in keeper.members.numbers {
+    each != number or machine_of(mount) == machine
   }
 }
 
@@ -134,6 +172,12 @@ pub spec fn is_right_answer(
       answer is :held_by(number, count)
         and before.slaves.numbers.get(mount) == number
         and count == links_to(after.slaves.numbers, number)
+    }
+    :drop(machine, _) => {
+      answer is :dropped(dropped)
+        and dropped.mounts == before.machines.mount_count(machine)
+        and dropped.freed == before.groups.size - after.groups.size
+        and dropped.released == before.owners.size - after.owners.size
     }
   }
 }

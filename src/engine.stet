@@ -7,7 +7,7 @@ import sorted
 import tasks
 import server/state_machine
 import ./contract
-import ./keeper { Keeper, Refusal }
+import ./keeper { Dropped, Keeper, Refusal }
 import ./links { links_to }
 import ./machines { Machine, Machines, StampCount }
 import ./pages
@@ -22,10 +22,15 @@ pub type Command =
   | leave(group: Name, mount: Name)
   | slave(group: Name, mount: Name)
   | unslave(mount: Name)
+  | drop(machine: MachineName, stamp: Stamp)
 
 pub Command is Bytes
 
-pub type Answer = number(Number) | members_left(Size) | held_by(number: Number, slaves: Size)
+pub type Answer =
+  | number(Number)
+  | members_left(Size)
+  | held_by(number: Number, slaves: Size)
+  | dropped(Dropped)
 
 pub type Request = state_machine.Call<Command, Query>
 pub type Reply = state_machine.Reply<Answer, Refusal, Finding>
@@ -79,7 +84,7 @@ pub fn adds_mount(request: Request) -> Bool { request is :execute(:join(_, _) | 
 fn may_grow(command: Command) -> Bool {
   match command {
     :create(_) | :join(_, _) | :slave(_, _) => true
-    :free(_) | :leave(_, _) | :unslave(_) => false
+    :free(_) | :leave(_, _) | :unslave(_) | :drop(_, _) => false
   }
 }
 
@@ -95,10 +100,12 @@ pub fn execute(edit keeper: Keeper, command: Command) -> Answer fails Refusal {
     contract.is_right_answer(old keeper, command, keeper, result)
   }
 
-  // **No lost numbers.** A group's number stays its own until that group is freed with no members.
+  // **No lost numbers.** A group's number stays its own until that group is freed with no members,
+  // or a DROP removes them all.
   claim every group, number in old keeper.groups {
     keeper.groups.get(group) == number
       or (command == :free(group) and every _, each in keeper.members.numbers { each != number })
+      or (command is :drop(machine, _) and contract.has_all_members(old keeper, machine, number))
   }
 
   // **No false masters.** A held number that isn't live never becomes some group's number.
@@ -106,9 +113,11 @@ pub fn execute(edit keeper: Keeper, command: Command) -> Answer fails Refusal {
     if keeper.is_live(master) { (old keeper).is_live(master) }
   }
 
-  // **Tracing.** Until its own UNSLAVE, a slave leads to the same number and the same group's name.
+  // **Tracing.** Until its own UNSLAVE, or its machine's DROP, a slave leads to the same number and
+  // the same group's name.
   claim every mount, master in old keeper.slaves.numbers {
     command == :unslave(mount)
+      or (command is :drop(machine, _) and machine_of(mount) == machine)
       or (keeper.slaves.numbers.get(mount) == master
         and keeper.owners.get(master) == (old keeper.owners).get(master))
   }
@@ -126,5 +135,6 @@ pub fn execute(edit keeper: Keeper, command: Command) -> Answer fails Refusal {
       number = keeper.remove_slave(mount)
       :held_by(number, keeper.held_count(number))
     }
+    :drop(machine, stamp) => :dropped(keeper.drop(machine, stamp))
   }
 }

@@ -26,7 +26,15 @@ test "every reply agrees with the model, with snapshots at any point" (steps: Li
     expect reply_to(edit state, step.line()) == expected.apply(step.line())
     if takes_snapshot { state = through_snapshot(state) }
     expect model.all_queries().map(line => reply_to(edit state, line)) == expected.all_findings()
+    for machine in model.Machine.all { try_drop(state, expected, machine.name) }
   }
+}
+
+// A generated DROP seldom has the right stamp, so this tries one that does, on copies.
+fn try_drop(take state: State, take expected: Model, machine: Str) {
+  line = "DROP {machine} {expected.stamp_of(machine) else return}"
+  expect reply_to(edit state, line) == expected.apply(line)
+  expect model.all_queries().map(query => reply_to(edit state, query)) == expected.all_findings()
 }
 
 // These begin the names of mounts. The last two are on no machine, and the first two sort one way
@@ -82,6 +90,32 @@ test "long runs with many groups and mounts agree with the model, across snapsho
   expect held_numbers > 50  // The run isn't so busy, or so quiet, that few numbers are held.
 }
 
+test "long runs in which machines are dropped agree with the model, across snapshots" {
+  var rng = random.new(each(1..=4)), state = State {}, expected = Model.new()
+  var outcomes = Set<Text>()
+  for _ in 0..30 {
+    for _ in 0..50 {
+      line = random_line(edit rng)
+      expect reply_to(edit state, line) == expected.apply(line)
+    }
+
+    state = through_snapshot(state)
+    machine = random_machine(edit rng)
+    stamp = expected.stamp_of(machine) else 1
+    for line in ["DROP {machine} {stamp + 1}", "DROP {machine} {stamp}", "MACHINES"] {
+      reply = reply_to(edit state, line)
+      expect reply == expected.apply(line)
+      if reply.cut_text(" freed=").1 is some(counts) { outcomes.add(counts) }
+    }
+
+    for line in List.filled_by(110, i => "WHO {i + 1}") {
+      expect reply_to(edit state, line) == expected.apply(line)
+    }
+  }
+
+  expect outcomes.size >= 4  // The DROPs free and release different amounts.
+}
+
 test "a snapshot keeps held numbers apart from a live group of the same name" {
   var state = State {}
   for line in [
@@ -127,7 +161,7 @@ test "a snapshot from before there were stamps gives its machines stamps that la
 // ## Memory
 
 // A way to use memory, with the lines that add its i'th part and those that take that away again.
-type Load = groups | members | slaves | groups_with_mounts | held_numbers | machines
+type Load = groups | members | slaves | groups_with_mounts | held_numbers | machines | dropped
 
 fn Load.additions(self, i: Int) -> List<Text> {
   match self {
@@ -137,6 +171,7 @@ fn Load.additions(self, i: Int) -> List<Text> {
     :groups_with_mounts => ["CREATE g{i}", "JOIN g{i} m{i}", "SLAVE g{i} m{i}"]
     :held_numbers => ["CREATE g{i}", "SLAVE g{i} m{i}", "FREE g{i}"]
     :machines => ["JOIN hub n{i}:/a", "SLAVE hub big:/{i}"]
+    :dropped => ["CREATE g{i}", "JOIN g{i} n{i}:/a", "SLAVE g{i} n{i}:/b"]
   }
 }
 
@@ -147,6 +182,7 @@ fn Load.removals(self, i: Int) -> List<Text> {
     :slaves | :held_numbers => ["UNSLAVE m{i}"]
     :groups_with_mounts => ["LEAVE g{i} m{i}", "UNSLAVE m{i}", "FREE g{i}"]
     :machines => ["LEAVE hub n{i}:/a", "UNSLAVE big:/{i}"]
+    :dropped => ["DROP n{i} {2 * (i + 1)}"]  // Each part takes two stamps.
   }
 }
 

@@ -3,7 +3,7 @@ import ./links { Links, links_to }
 import ./machines { Machines, StampCount }
 import ./peak { Peak }
 import ./pool { Pool }
-import ./terms { MachineName, Name, Number, Stamp, max_mounts_per_number, same_except }
+import ./terms { MachineName, Name, Number, Stamp, machine_of, max_mounts_per_number, same_except }
 
 // Why a command was refused.
 pub type Refusal =
@@ -15,6 +15,11 @@ pub type Refusal =
   | other_master(Number)     // The mount is a slave already, and this is its master's number.
   | not_slave                // The mount isn't a slave.
   | full                     // The group has as many members, or slaves, as it may.
+  | no_machine               // No mount of that machine is a member or a slave.
+  | stale                    // That isn't the machine's stamp now.
+
+// How many mounts a DROP removed, how many groups it freed, and how many numbers it made available.
+pub data Dropped { mounts: Size, freed: Size, released: Size }
 
 pub type Keeper {
   pub readonly groups: Map<Name, Number> = Map(),  // The live groups.
@@ -57,6 +62,14 @@ pub spec fn Keeper.is_held(self, number: Number) -> Bool {
 }
 
 pub spec fn Keeper.is_in_use(self, number: Number) -> Bool { @is_live(number) or @is_held(number) }
+
+pub spec fn Keeper.has_mount(self, mount: Name) -> Bool {
+  @members.numbers.has(mount) or @slaves.numbers.has(mount)
+}
+
+pub spec fn Keeper.has_machine(self, machine: MachineName) -> Bool {
+  any mount: Name { @has_mount(mount) and machine_of(mount) == machine }
+}
 
 // Returns the name of the live group that has this number.
 pub fn Keeper.live_group(self, number: Number) -> read Name? {
@@ -249,6 +262,31 @@ spec fn can_link(links: Links, mount: Name, number: Number) -> Bool {
 }
 
 // ## Machines
+
+// Removes all of a machine's mounts, and frees the groups that lose their last member.
+pub fn Keeper.drop(edit self, machine: MachineName, stamp: Stamp) -> Dropped fails Refusal {
+  current = @machines.stamp_of(machine) else fail Refusal.no_machine
+  if stamp != current { fail Refusal.stale }
+
+  mounts = @machines.mount_count(machine)
+  group_count = @groups.size
+  number_count = @owners.size
+
+  // Memory may be short, so this makes no list of the mounts.
+  while @machines.last_mount(machine) is some(mount) {
+    @drop_mount(mount) catch _ { panic("nothing stops a mount from being removed") }
+  }
+
+  Dropped { mounts, freed: group_count - @groups.size, released: number_count - @owners.size }
+}
+
+// Does what the mount's agent would have done.
+fn Keeper.drop_mount(edit self, mount: Name) fails Refusal {
+  if @slaves.numbers.has(mount) { _ = @remove_slave(mount) }
+  number = @members.numbers.get(mount) else return
+  group = @owners[number]
+  if @leave(group, mount) == 0 { _ = @free(group) }
+}
 
 // These two are only for restoring a snapshot. They return false if its rows disagree.
 pub fn Keeper.restore_stamp(edit self, machine: MachineName, stamp: Stamp) -> Bool {

@@ -22,6 +22,15 @@ pub fn Machines.new() -> Machines { Machines {} }
 
 pub fn Machines.stamp_of(self, name: MachineName) -> Stamp? { @by_name.get(name)?.stamp }
 
+pub fn Machines.mount_count(self, name: MachineName) -> Size {
+  @by_name.get(name)?.mounts.size else 0
+}
+
+// Returns the mount that's cheapest to remove, or none if there's no such machine.
+pub fn Machines.last_mount(self, name: MachineName) -> Name? {
+  @by_name.get(name)?.mounts.last()?.key
+}
+
 // Call this whenever a mount is recorded as a member or a slave, even if it was one already.
 pub fn Machines.record(edit self, mount: Name) {
   name = machine_of(mount) else return

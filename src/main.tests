@@ -428,6 +428,81 @@ test "a restart keeps a stamp, and a machine that comes back gets none of its ea
   })
 }
 
+// These lines give n1 a mount of each kind, and return the lines that list them.
+fn set_up_machines() -> List<Text> {
+  expect send("a", "CREATE web\nCREATE logs\nCREATE tmp\nCREATE old\nCREATE idle")
+    == "OK 1\nOK 2\nOK 3\nOK 4\nOK 5"
+  for line in [
+    "JOIN web n1:/a", "JOIN web n10:/a", "JOIN web n1", "JOIN logs n1:/b", "SLAVE logs n2:/b",
+    "JOIN tmp n1:/c", "SLAVE tmp n1:/c", "SLAVE old n1:/d", "FREE old", "SLAVE idle n1:/e",
+  ] {
+    expect send("a", line).starts_with("OK")
+  }
+
+  [
+    "\nmount n1:/a shared=1 master=0",
+    "\nmount n1:/b shared=2 master=0",
+    "\nmount n1:/c shared=3 master=3",
+    "\nmount n1:/d shared=0 master=4",
+    "\nmount n1:/e shared=0 master=5",
+  ]
+}
+
+test "an operator lists a machine and drops it, and a late DROP does nothing" {
+  with_server(() => {
+    stop = each(Stop.shutdown, Stop.crash, Stop.power_failure)
+    mounts = set_up_machines()
+    expect send("a", "MACHINES")
+      == "OK machines=3 listed=3\nmachine n1 mounts=5\nmachine n10 mounts=1\nmachine n2 mounts=1"
+    expect send("a", "MACHINES n10") == "OK machines=3 listed=1\nmachine n2 mounts=1"
+
+    first = stamp_of("a", "n1")
+    expect send("a", "MOUNTS n1") == "OK mounts=5 stamp={first} listed=5{mounts.join("")}"
+    expect send("a", "MOUNTS n1 n1:/cc")
+      == "OK mounts=5 stamp={first} listed=2{mounts[3..].join("")}"
+    expect send("a", "MOUNTS n3") == "ERR no_machine"
+    expect send("other", "MOUNTS n1:/a") == "ERR syntax"
+
+    expect send("a", "JOIN logs n1:/a\nJOIN web n10:/a") == "ERR other_group 1\nOK 1"
+    expect stamp_of("a", "n1") == first
+    expect send("a", "JOIN web n1:/a\nDROP n1 {first}") == "OK 1\nERR stale"
+    second = stamp_of("a", "n1")
+    expect second != first
+    expect send("a", "MOUNTS n1") == "OK mounts=5 stamp={second} listed=5{mounts.join("")}"
+
+    restart(stop)
+    expect send("b", "DROP n1 {second}") == "OK mounts=5 freed=2 released=2"
+    expect send("b", "WHO 1") == "OK live group=web members=2 slaves=0"
+    expect send("b", "WHO 2") == "OK held group=logs members=0 slaves=1\nslave n2:/b"
+    expect send("b", "WHO 5") == "OK live group=idle members=0 slaves=0"
+    expect send("b", "TRACE n1") == "OK shared=1 master=0"
+    expect send("b", "CREATE x\nCREATE y\nCREATE z") == "OK 3\nOK 4\nOK 6"
+    expect send("b", "DROP n1 {second}") == "ERR no_machine"
+
+    restart(stop)
+    expect send("c", "JOIN web n1:/a") == "OK 1"
+    expect send("c", "DROP n1 {first}\nDROP n1 {second}") == "ERR stale\nERR stale"
+    expect send("c", "TRACE n1:/a") == "OK shared=1 master=0"
+  })
+}
+
+test "mounts are listed 1,000 at a time, and a LEAVE doesn't make their stamp stale" {
+  with_server(() => {
+    mounts = List.filled_by(2_500, i => "n4:/{(i + 1).zero_pad(4)}")
+    _ = send("a", "CREATE x\n{mounts.map(mount => "JOIN x {mount}").join("\n")}")
+    stamp = stamp_of("a", "n4")
+    lines = mounts.map(mount => "\nmount {mount} shared=1 master=0")
+    head = "OK mounts=2500 stamp={stamp}"
+    expect send("a", "MOUNTS n4") == "{head} listed=1000{lines[..1_000].join("")}"
+    expect send("a", "MOUNTS n4 n4:/1000") == "{head} listed=1000{lines[1_000..2_000].join("")}"
+    expect send("a", "MOUNTS n4 n4:/2000") == "{head} listed=500{lines[2_000..].join("")}"
+    expect send("a", "MOUNTS n4 n4:/2500") == "{head} listed=0"
+
+    expect send("a", "LEAVE x n4:/0001") == "OK 2499"
+    expect send("a", "DROP n4 {stamp}\nWHO 1") == "OK mounts=2499 freed=1 released=1\nOK free"
+  })
+}
+
 // ## Starting
 
 test "with DATA_THERE=1, a missing data folder doesn't restart the numbers from 1" {

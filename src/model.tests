@@ -4,6 +4,7 @@
 // With so few names, generated steps often meet.
 pub type Group = red | green | blue
 pub type Machine = n1 | n10
+pub type EarlyStamp = Int where 1 <= it <= 4
 
 pub table Mount | path: Str {
   m1            | "n1:/a"
@@ -19,6 +20,7 @@ pub type Step =
   | leave(Group, Mount)
   | slave(Group, Mount)
   | unslave(Mount)
+  | drop(Machine, EarlyStamp)
 
 pub fn Step.line(self) -> Text {
   match self {
@@ -28,6 +30,7 @@ pub fn Step.line(self) -> Text {
     :leave(group, mount) => "LEAVE {group.name} {mount.path}"
     :slave(group, mount) => "SLAVE {group.name} {mount.path}"
     :unslave(mount) => "UNSLAVE {mount.path}"
+    :drop(machine, stamp) => "DROP {machine.name} {stamp}"
   }
 }
 
@@ -137,8 +140,29 @@ pub fn Model.apply(edit self, line: Str) -> Text {
       @slaves.retain(each => each.mount != mount)
       "OK {number} {@slaves_of(number).size}"
     }
+    ["DROP", machine, stamp] => {
+      current = @stamp_of(machine) else return "ERR no_machine"
+      if stamp.to_int() == current { @drop_machine(machine) } else { "ERR stale" }
+    }
     else => @look_up(line)
   }
+}
+
+fn Model.drop_machine(edit self, machine: Str) -> Text {
+  mounts = @mounts_on(machine)
+  used_before = @used_numbers()
+  shrunk = @members.filter(each => mounts.has(each.mount)).map(each => each.group)
+  @members.retain(each => not mounts.has(each.mount))
+  @slaves.retain(each => not mounts.has(each.mount))
+
+  freed = @live.filter(each => shrunk.has(each.group) and @members_of(each.group).is_empty())
+  @live.retain(each => not freed.has(each))
+  released = used_before.difference(@used_numbers())
+  "OK mounts={mounts.size} freed={freed.size} released={released.size}"
+}
+
+fn Model.used_numbers(self) -> Set<Int> {
+  Set.of(@live.map(each => each.number) + @slaves.map(each => each.master))
 }
 
 fn Model.look_up(self, line: Str) -> Text {

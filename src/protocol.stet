@@ -23,6 +23,9 @@ pub fn parse(line: [u8]) -> Request? {
     ["LEAVE", group, mount] => :execute(:leave(try Name.of(group), try Name.of(mount)))
     ["SLAVE", group, mount] => :execute(:slave(try Name.of(group), try Name.of(mount)))
     ["UNSLAVE", mount] => :execute(:unslave(try Name.of(mount)))
+    ["DROP", machine, stamp] => {
+      :execute(:drop(try MachineName.of(machine), try Stamp.of(try stamp.parse_digits(10))))
+    }
     ["WHO", number] => :look_up(:who(try Number.of(try number.parse_digits(10))))
     ["TRACE", mount] => :look_up(:trace(try Name.of(mount)))
     ["MACHINES"] => :look_up(:machines(none))
@@ -51,6 +54,8 @@ fn format_answer(answer: Answer) -> Text {
     :number(number) => "OK {number}\n"
     :members_left(count) => "OK {count}\n"
     :held_by(number, slaves) => "OK {number} {slaves}\n"
+    :dropped(counts) =>
+      "OK mounts={counts.mounts} freed={counts.freed} released={counts.released}\n"
   }
 }
 
@@ -64,6 +69,8 @@ fn format_refusal(take refusal: Refusal) -> Text {
     :other_master(number) => "ERR other_master {number}\n"
     :not_slave => "ERR not_slave\n"
     :full => "ERR full\n"
+    :no_machine => "ERR no_machine\n"
+    :stale => "ERR stale\n"
   }
 }
 

@@ -19,6 +19,11 @@ test is_request {
   "MOUNTS n1:/a"                     => false
   "MOUNTS :"                         => false
   "MOUNTS n1 {"x".repeat(256)}"      => false
+  "DROP n1 9223372036854775807"      => true
+  "DROP n1"                          => false
+  "DROP n1 0"                        => false
+  "DROP n1 -1"                       => false
+  "DROP n1:/a 1"                     => false
   "WHO 0"                            => false
   "WHO -1"                           => false
   "WHO 9223372036854775808"          => false
