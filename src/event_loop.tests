@@ -27,6 +27,7 @@ shared port Cluster = ClusterState {
   has_right_counts,
   has_right_masters,
   has_right_members,
+  has_right_machines,
 }
 
 type ClusterState {
@@ -92,6 +93,15 @@ fn ClusterState.has_right_members(self) -> Bool {
   })
 }
 
+// Each agent's machine has one mount, and is listed just while TRACE finds that.
+fn ClusterState.has_right_machines(self) -> Bool {
+  :machines(_, listed) = queries.look_up(@keeper, :machines(none)) else return false
+  every i in 0..agent_count {
+    is_traced = queries.look_up(@keeper, :trace("node-{i}:/mnt")) is not :mount(none, none)
+    listed.any(machine => machine.name == "node-{i}" and machine.mount_count == 1) == is_traced
+  }
+}
+
 type Agent {
   socket: net.Conn,
   lines: streams.LineReader = streams.LineReader.new(protocol.max_line_size),
@@ -138,8 +148,10 @@ fn Agent.link(edit self, command: Str, group: Group, mount: Str) -> Belief? {
 }
 
 // Takes a mount through its life as a member and a slave, once for each group, while other agents
-// create, join and free the same groups.
-fn run_agent(mount: Str, groups: [Group]) {
+// create, join and free the same groups. Then the machine dies with the mount in use, and is
+// dropped.
+fn run_agent(machine: Str, groups: [Group]) {
+  mount = "{machine}:/mnt"
   var agent = connect() catch _ { reconnect() }
   for group in groups {
     _ = agent.ask("CREATE {group.name}")
@@ -152,6 +164,11 @@ fn run_agent(mount: Str, groups: [Group]) {
     _ = agent.ask("CREATE {sim.one_of(Group.all).name}")
     Cluster.forget(mount)
     _ = agent.ask("UNSLAVE {mount}")
+  }
+
+  for command in ["JOIN", "SLAVE"] { _ = agent.link(command, sim.one_of(Group.all), mount) }
+  if agent.ask("MOUNTS {machine} {mount}") is ["OK", _, stamp, "listed=0"] {
+    _ = agent.ask("DROP {machine} {stamp.trim_prefix("stamp=")}")
   }
 }
 
@@ -167,7 +184,7 @@ fn serve_cluster(listener: net.Conn) {
 fn serve_with_restart(listener: net.Conn) {
   tasks.cancel_when(
     () => serve_cluster(listener),
-    () => { _ = tasks.sleep(step_time * (2 + Sim.below(10))) },
+    () => { _ = tasks.sleep(step_time * (2 + Sim.below(20))) },
   )
   serve_cluster(net.listen("127.0.0.1", server_port) catch _ { return })
 }
@@ -178,13 +195,14 @@ test "held counts are right at every step, while agents act at once and meet a r
   finished = always(
     () => Cluster.has_right_counts()
       and Cluster.has_right_masters()
-      and Cluster.has_right_members(),
+      and Cluster.has_right_members()
+      and Cluster.has_right_machines(),
     () => simulate(() => {
       var finished = List<Bool>()
       _ = tasks.race(
         () => {
           finished = tasks.map_index(agent_count, i => {
-            run_agent("node-{i}:/mnt", [sim.one_of(Group.all), sim.one_of(Group.all)]) catch _ {
+            run_agent("node-{i}", [sim.one_of(Group.all), sim.one_of(Group.all)]) catch _ {
               return false
             }
 

@@ -503,6 +503,20 @@ test "mounts are listed 1,000 at a time, and a LEAVE doesn't make their stamp st
   })
 }
 
+test "a DROP that races a rebooted agent never removes what that agent was told it had recorded" {
+  with_server(() => {
+    _ = send("a", "CREATE red\nJOIN red n1:/a\nJOIN red n1:/b\nJOIN red n2:/a")
+    lines = ["DROP n1 {stamp_of("a", "n1")}", "JOIN red n1:/a", "WHO 1"]
+    replies = simulate(only: [], () => tasks.map(lines, line => send(line, line)))
+    expect replies[1] == "OK 1" and send("a", "TRACE n1:/a") == "OK shared=1 master=0"
+
+    counts = if replies[0] == "ERR stale" { [3, 3, 3] } else { [3, 1, 2] }
+    expect replies[0] == "ERR stale" or replies[0] == "OK mounts=2 freed=0 released=0"
+    expect counts.any(count => replies[2] == "OK live group=red members={count} slaves=0")
+    expect send("a", "WHO 1") == "OK live group=red members={counts[2]} slaves=0"
+  })
+}
+
 // ## Starting
 
 test "with DATA_THERE=1, a missing data folder doesn't restart the numbers from 1" {
@@ -551,36 +565,46 @@ test "the server agrees with the model across restarts" (lifetimes: Lifetimes) {
 
 // This runs many times, each with a different fault inside `simulate`: a crash, a power failure, a
 // full disk or a failed sync, at each write and sync in turn.
-test "whatever fails, a command happens whole or not at all, and as its reply says" {
-  with_server(() => {
-    var before = Model.new()
-    for step in [
-      Step.create(:red),
-      :create(:green),
-      :slave(:red, :m1),
-      :slave(:green, :m2),
-      :free(:red),
-    ] {
-      expect send("agent", step.line()) == before.apply(step.line())
-    }
+fn check_whole_or_nothing(setup: [Step], step: Step) {
+  var before = Model.new()
+  for earlier in setup {
+    expect send("agent", earlier.line()) == before.apply(earlier.line())
+  }
 
-    step = each(Step.create(:blue), Step.unslave(:m1), Step.free(:green))
-    var after = copy before
-    confirmation = after.apply(step.line())
-    reply = simulate(() => {
-      reply = send("agent", step.line())
-      send_sigterm()  // This takes a snapshot, so that the faults hit that too.
-      start([])
-      reply
-    })
-
-    findings = all_findings("operator")
-    was_saved = findings == after.all_findings().join("\n")
-    was_dropped = findings == before.all_findings().join("\n")
-    expect match reply {
-      "ERR unavailable" => was_dropped
-      "ERR in_doubt" | "" => was_saved or was_dropped
-      else => reply == confirmation and was_saved
-    }
+  var after = copy before
+  confirmation = after.apply(step.line())
+  expect confirmation.starts_with("OK")
+  reply = simulate(() => {
+    reply = send("agent", step.line())
+    send_sigterm()  // This takes a snapshot, so that the faults hit that too.
+    start([])
+    reply
   })
+
+  findings = all_findings("operator")
+  was_saved = findings == after.all_findings().join("\n")
+  was_dropped = findings == before.all_findings().join("\n")
+  expect match reply {
+    "ERR unavailable" => was_dropped
+    "ERR in_doubt" | "" => was_saved or was_dropped
+    else => reply == confirmation and was_saved
+  }
+}
+
+test "whatever fails, a command happens whole or not at all, and as its reply says" {
+  with_server(
+    () => check_whole_or_nothing(
+      [:create(:red), :create(:green), :slave(:red, :m1), :slave(:green, :m2), :free(:red)],
+      each(Step.create(:blue), Step.unslave(:m1), Step.free(:green)),
+    )
+  )
+}
+
+test "whatever fails, a DROP or a new stamp happens whole or not at all" {
+  with_server(
+    () => check_whole_or_nothing(
+      [:create(:red), :create(:green), :join(:red, :m1), :join(:green, :m2), :slave(:green, :m3)],
+      each(Step.drop(:n1, 2), Step.join(:red, :m1)),
+    )
+  )
 }

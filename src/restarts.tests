@@ -36,6 +36,20 @@ fn run_agent(agent: Str, lines: [Text]) -> List<Exchange> {
   })
 }
 
+// Reads each machine's stamp, and drops the machine with it.
+fn run_operator() -> List<Exchange> {
+  var exchanges = List<Exchange>()
+  for machine in model.Machine.all {
+    exchanges.append(run_agent("clearer", ["MOUNTS {machine.name}"]))
+    reply = exchanges.last()?.result else continue
+    stamp = reply.words().get(2)?.strip_prefix("stamp=") else continue
+    line = "DROP {machine.name} {stamp}"
+    exchanges.append(run_agent("clearer", [line]))
+  }
+
+  exchanges
+}
+
 fn doubts(exchanges: [Exchange]) -> Int { exchanges.count(each => each.result is none) }
 
 fn restart(stop: Stop) {
@@ -59,6 +73,7 @@ test "agents that act at once across a restart get replies that one order of req
   first: Steps,
   second: Steps,
   third: Steps,
+  has_operator: Bool,
   stop: Stop,
 ) {
   scenarios.run(main.main, settings: ["--listen", "127.0.0.1:8090"], () => {
@@ -66,10 +81,11 @@ test "agents that act at once across a restart get replies that one order of req
       run_agent("setup", ["CREATE red", "CREATE green", "JOIN green n1:/b", "SLAVE red n10:/a"])
     set_disk_fault(:slow(30ms))  // The restart then often finds a command that's being saved.
     scripts = [first, second, third]
-    (agents, _) = tasks.all(
+    (agents, operator, _) = tasks.all(
       () => tasks.map_index(3, i => {
         run_agent("agent-{i}", openings[i] + scripts[i].map(step => step.line()))
       }),
+      () => if has_operator { run_operator() } else { List<Exchange>() },
       () => {
         wait(1ms * Sim.below(700))
         restart(stop)
@@ -82,9 +98,9 @@ test "agents that act at once across a restart get replies that one order of req
 
     // A request with no reply fits any order, so a server that said nothing would pass below.
     expect doubts(setup) == 0 and doubts(findings) == 0
-    expect agents.all(agent => doubts(agent) <= 1)
+    expect agents.all(agent => doubts(agent) <= 1) and doubts(operator) <= 1
 
-    exchanges = concurrency_check.merge([setup, findings] + agents)
+    exchanges = concurrency_check.merge([setup, operator, findings] + agents)
     expect concurrency_check.find_violation(
       Model.new(),
       exchanges,
