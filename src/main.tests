@@ -428,8 +428,8 @@ test "a restart keeps a stamp, and a machine that comes back gets none of its ea
   })
 }
 
-// These lines give n1 a mount of each kind, and return the lines that list them.
-fn set_up_machines() -> List<Text> {
+// Gives n1 a mount of each kind, which `n1_mounts` lists.
+fn set_up_machines() {
   expect send("a", "CREATE web\nCREATE logs\nCREATE tmp\nCREATE old\nCREATE idle")
     == "OK 1\nOK 2\nOK 3\nOK 4\nOK 5"
   for line in [
@@ -438,28 +438,28 @@ fn set_up_machines() -> List<Text> {
   ] {
     expect send("a", line).starts_with("OK")
   }
-
-  [
-    "\nmount n1:/a shared=1 master=0",
-    "\nmount n1:/b shared=2 master=0",
-    "\nmount n1:/c shared=3 master=3",
-    "\nmount n1:/d shared=0 master=4",
-    "\nmount n1:/e shared=0 master=5",
-  ]
 }
+
+const n1_mounts: List<Text> = [
+  "\nmount n1:/a shared=1 master=0",
+  "\nmount n1:/b shared=2 master=0",
+  "\nmount n1:/c shared=3 master=3",
+  "\nmount n1:/d shared=0 master=4",
+  "\nmount n1:/e shared=0 master=5",
+]
 
 test "an operator lists a machine and drops it, and a late DROP does nothing" {
   with_server(() => {
     stop = each(Stop.shutdown, Stop.crash, Stop.power_failure)
-    mounts = set_up_machines()
+    set_up_machines()
     expect send("a", "MACHINES")
       == "OK machines=3 listed=3\nmachine n1 mounts=5\nmachine n10 mounts=1\nmachine n2 mounts=1"
     expect send("a", "MACHINES n10") == "OK machines=3 listed=1\nmachine n2 mounts=1"
 
     first = stamp_of("a", "n1")
-    expect send("a", "MOUNTS n1") == "OK mounts=5 stamp={first} listed=5{mounts.join("")}"
+    expect send("a", "MOUNTS n1") == "OK mounts=5 stamp={first} listed=5{n1_mounts.join("")}"
     expect send("a", "MOUNTS n1 n1:/cc")
-      == "OK mounts=5 stamp={first} listed=2{mounts[3..].join("")}"
+      == "OK mounts=5 stamp={first} listed=2{n1_mounts[3..].join("")}"
     expect send("a", "MOUNTS n3") == "ERR no_machine"
     expect send("other", "MOUNTS n1:/a") == "ERR syntax"
 
@@ -468,7 +468,7 @@ test "an operator lists a machine and drops it, and a late DROP does nothing" {
     expect send("a", "JOIN web n1:/a\nDROP n1 {first}") == "OK 1\nERR stale"
     second = stamp_of("a", "n1")
     expect second != first
-    expect send("a", "MOUNTS n1") == "OK mounts=5 stamp={second} listed=5{mounts.join("")}"
+    expect send("a", "MOUNTS n1") == "OK mounts=5 stamp={second} listed=5{n1_mounts.join("")}"
 
     restart(stop)
     expect send("b", "DROP n1 {second}") == "OK mounts=5 freed=2 released=2"
@@ -530,6 +530,27 @@ test "with DATA_THERE=1, a missing data folder doesn't restart the numbers from 
 
     start(["DATA_THERE=1"])
     expect send("b", "CREATE green") == "OK 2"
+  })
+}
+
+// The last build that had no stamps saved these, after the requests in `set_up_machines`.
+const old_spare: [u8] = embed "old_data/state_machine.0"
+const old_snapshot: [u8] = embed "old_data/state_machine.1"
+
+test "data from before there were stamps opens, with its mounts on their machines" {
+  files: [(Str, [u8])] = [
+    ("data/state_machine.0", old_spare),
+    ("data/state_machine.1", old_snapshot),
+  ]
+  scenarios.run(main, settings: ["--listen", "127.0.0.1:8090"], files: files, () => {
+    expect send("a", "MACHINES")
+      == "OK machines=3 listed=3\nmachine n1 mounts=5\nmachine n10 mounts=1\nmachine n2 mounts=1"
+    stamp = stamp_of("a", "n1")
+    expect send("a", "MOUNTS n1") == "OK mounts=5 stamp={stamp} listed=5{n1_mounts.join("")}"
+
+    restart(each(Stop.shutdown, Stop.crash, Stop.power_failure))
+    expect send("b", "DROP n1 {stamp}") == "OK mounts=5 freed=2 released=2"
+    expect send("b", "JOIN web n1:/a\nDROP n1 {stamp}") == "OK 1\nERR stale"
   })
 }
 
