@@ -27,6 +27,16 @@ done
 
 ask "CREATE spare" "OK $((attempts + 1))"
 
+stamps=()
+for ((i = 1; i <= attempts; i++)); do
+  ask "JOIN spare node-$i:/a" "OK $((attempts + 1))"
+  echo "MOUNTS node-$i node-$i:/a" >&3
+  read -r -t 60 _ _ stamp _ <&3
+  stamps[i]=${stamp#stamp=}
+done
+
+ask "JOIN spare stays" "OK $((attempts + 1))"
+
 first=0
 fill() {
   reply=OK
@@ -53,16 +63,19 @@ LEAVE group-$i mount-$i
 FREE group-$i
 UNSLAVE mount-$i
 WHO $i
+MOUNTS node-$i node-$i:/a
+DROP node-$i ${stamps[i]}
 CREATE after-$i
 END
-  mapfile -t -n 8 replies <&3
-  if [ "${replies[0]}" = "ERR unavailable" ] && [ "${replies[7]}" = "ERR unavailable" ]; then
+  mapfile -t -n 10 replies <&3
+  if [ "${replies[0]}" = "ERR unavailable" ] && [ "${replies[9]}" = "ERR unavailable" ]; then
     break
   fi
 done
 
-found=$(printf '%s; ' "${replies[@]:1:6}")
+found=$(printf '%s; ' "${replies[@]:1:8}")
 expected="ERR unavailable; ERR unavailable; OK 0; OK $i 1; OK $i 0; OK free; "
+expected+="OK mounts=1 stamp=${stamps[i]} listed=0; OK mounts=1 freed=0 released=0; "
 [ "$found" = "$expected" ] || { echo "expected $expected but got $found"; exit 1; }
 
 exec 3>&-

@@ -5,45 +5,10 @@ import exec
 import io
 import net
 import settings
-import streams
 import tasks
+import ./driver { Client, connect, max_mounts, max_name_size, start_server, stop_server }
 
 const agent_count = 200
-const max_mounts = 100_000
-const max_name_size = 255
-
-type Client { socket: net.Conn, lines: streams.LineReader = streams.LineReader.new(1_024) }
-
-fn connect(port: net.Port) -> Client { Client { socket: net.connect("127.0.0.1", port) } }
-
-fn Client.read_line(edit self) -> Text {
-  if not @socket.next_line(edit @lines) { panic("the server closed the connection") }
-  @lines.line().utf8_lossy()
-}
-
-fn Client.expect_line(edit self, expected: Str) {
-  line = @read_line()
-  if line != expected { panic("expected {expected}, but got {line}") }
-}
-
-fn Client.ask(edit self, request: Str, expected: Str) {
-  @socket.add("{request}\n")
-  @expect_line(expected)
-}
-
-fn start_server(port: net.Port, memory_limit: Literal = "4G") -> exec.Child {
-  program = Env.get("PROGRAM") else panic("PROGRAM isn't set")
-  command = exec.any_program(program, ["--listen", "127.0.0.1:{port}"])
-  memory = exec.EnvVar { name: "STET_MEMORY", value: "{memory_limit}" }
-  options = exec.Start { output: :pipe, error: :inherit, settings: [memory] }
-  :started(server) = exec.start(command, options) else panic("the server didn't start")
-  if Exec.stream(server, :output)?.next() is none { panic("the server didn't start") }
-  server
-}
-
-fn stop_server(server: exec.Child) {
-  if exec.stop(server, :term, 60s) is not :exited(0) { panic("the server didn't stop cleanly") }
-}
 
 // The names sort in the order of their indexes.
 fn long_name(index: Int) -> Text { index.zero_pad(max_name_size) }
@@ -155,6 +120,38 @@ fn check_free_beside_slow_operators(port: net.Port) {
   })
 }
 
+// While a listing waits for slow operators, long pages wait behind it. Short ones and DROPs don't.
+fn check_machines_beside_slow_operators(port: net.Port, group: Str) {
+  var agent = connect(port), mounts = connect(port), machines = connect(port)
+  number = agent_count + 2
+  agent.ask("CREATE small", "OK {number}")
+  for i in 0..101 {
+    agent.ask("JOIN small a:/{i}", "OK {number}")
+    agent.ask("JOIN small b{i.zero_pad(3)}:/", "OK {number}")
+  }
+
+  var operators = List.filled_by(2, _ => stalled_operator(port, group))
+  operators.push(connect(port))
+  operators[2].socket.add("WHO 1\n")
+  _ = tasks.sleep(500ms)
+  mounts.socket.add("MOUNTS a\n")
+  machines.socket.add("MACHINES\n")
+  _ = tasks.sleep(500ms)
+
+  // The replies to those two show that they ran after this.
+  tasks.limit_waits(20s, () => {  // The operators would be disconnected after 30 s.
+    agent.ask("MACHINES b099", "OK machines=102 listed=1")
+    agent.expect_line("machine b100 mounts=1")
+    agent.ask("DROP a {agent.stamp_of("a", 101)}", "OK mounts=101 freed=0 released=0")
+    mounts.expect_line("ERR no_machine")
+  })
+
+  operators.clear()
+  machines.expect_line("OK machines=101 listed=101")
+  for i in 0..101 { agent.ask("LEAVE small b{i.zero_pad(3)}:/", "OK {100 - i}") }
+  agent.ask("FREE small", "OK {number} 0")
+}
+
 // The state takes about 130 MB, and commands are refused from 210 MB, so one listing fits at a
 // time.
 fn check_listings_in_little_memory(port: net.Port, group: Str) {
@@ -214,6 +211,7 @@ fn main() {
   after_kill = start_server(port)
   check_listings(port, group, 8)
   check_free_beside_slow_operators(port)
+  check_machines_beside_slow_operators(port, group)
   stop_server(after_kill)
 
   check_listings_in_little_memory(port, group)
