@@ -1,8 +1,10 @@
 // What each command has to do, as README.md describes it. `engine.execute` is proved against this.
-// It's written from the groups, members and slaves alone, and uses none of the counts or indexes.
+// It's written from the groups, numbers in use, members, slaves and stamps alone, and uses none of
+// the counts or indexes.
 import ./engine { Answer, Command }
 import ./keeper { Keeper, Refusal }
 import ./links { links_to }
+import ./machines { keeps_stamps, restamps }
 import ./terms { MachineName, Name, Number, machine_of, same_except }
 
 // README.md's limit. It's written out again so that a slip in the code's constant is caught.
@@ -123,6 +125,16 @@ pub spec fn has_all_members(keeper: Keeper, machine: MachineName, number: Number
   }
 }
 
+// What a command that succeeded does to the stamps. A machine has one just while it has mounts.
+pub spec fn has_right_stamps(before: Keeper, command: Command, after: Keeper) -> Bool {
+  match command {
+    :join(_, mount) | :slave(_, mount) => restamps(before.machines, mount, after.machines)
+    :create(_) | :free(_) | :leave(_, _) | :unslave(_) | :drop(_, _) => {
+      keeps_stamps(before.machines, after.machines)
+    }
+  }
+}
+
 spec fn is_smallest_free(keeper: Keeper, number: Number) -> Bool {
   not keeper.is_in_use(number) and every smaller: Number {
     if smaller < number { keeper.is_in_use(smaller) }
@@ -175,7 +187,7 @@ pub spec fn is_right_answer(
     }
     :drop(machine, _) => {
       answer is :dropped(dropped)
-        and dropped.mounts == before.machines.mount_count(machine)
+        and dropped.mounts == before.mounts_on(machine).size
         and dropped.freed == before.groups.size - after.groups.size
         and dropped.released == before.owners.size - after.owners.size
     }

@@ -7,9 +7,9 @@ import sorted
 import tasks
 import server/state_machine
 import ./contract
-import ./keeper { Dropped, Keeper, Refusal }
+import ./keeper { Dropped, Keeper, Refusal, has_stamp_with_mounts }
 import ./links { links_to }
-import ./machines { Machine, Machines, StampCount }
+import ./machines { Machines, StampCount }
 import ./pages
 import ./pool
 import ./queries { Finding, Query }
@@ -96,6 +96,7 @@ pub fn execute(edit keeper: Keeper, command: Command) -> Answer fails Refusal {
   claim if fails refusal { contract.is_right_refusal(old keeper, command, refusal) }
   claim if fails { identical(keeper, old keeper) }
   claim if succeeds { contract.is_right_change(old keeper, command, keeper) }
+  claim if succeeds { contract.has_right_stamps(old keeper, command, keeper) }
   claim if succeeds {
     contract.is_right_answer(old keeper, command, keeper, result)
   }
@@ -120,6 +121,27 @@ pub fn execute(edit keeper: Keeper, command: Command) -> Answer fails Refusal {
       or (command is :drop(machine, _) and machine_of(mount) == machine)
       or (keeper.slaves.numbers.get(mount) == master
         and keeper.owners.get(master) == (old keeper.owners).get(master))
+  }
+
+  // **No late DROPs.** Recording a mount outdates its machine's stamp, as does the machine's end.
+  // An outdated stamp stays so, and a DROP that gives one changes nothing.
+  claim if succeeds and command is :join(_, mount) | :slave(_, mount) {
+    machine_of(mount) is none
+      or (machine_of(mount) is some(machine)
+        and keeper.machines.stamp_of(machine) != (old keeper.machines).stamp_of(machine))
+  }
+
+  claim every machine: MachineName {
+    every stamp: Stamp {
+      if (old keeper.machines).stamp_of(machine) == stamp {
+        keeper.machines.stamp_of(machine) == stamp or keeper.machines.is_outdated(machine, stamp)
+      } else if (old keeper.machines).is_outdated(machine, stamp) {
+        keeper.machines.is_outdated(machine, stamp)
+          and (command != :drop(machine, stamp) or identical(keeper, old keeper))
+      } else {
+        true
+      }
+    }
   }
 
   match command {

@@ -1,25 +1,17 @@
 // What a snapshot's rows mean, for the proof that they restore the state that was saved.
 part of engine
 
-// The state of a Keeper, without the indexes and the pool, which its claims tie to this.
+// The state of a Keeper, without the indexes and the pool, which its claims tie to this. Its stamps
+// are saved after the history that leads to this, in rows of their own.
 spec data Image {
   groups: SpecMap<Name, Number>,
   owners: SpecMap<Number, Name>,
   members: SpecMap<Name, Number>,
   slaves: SpecMap<Name, Number>,
-  stamps: SpecMap<MachineName, Int>,
-  last_stamp: Int,
 }
 
 spec fn empty_image() -> Image {
-  Image {
-    groups: SpecMap(),
-    owners: SpecMap(),
-    members: SpecMap(),
-    slaves: SpecMap(),
-    stamps: SpecMap(),
-    last_stamp: 0,
-  }
+  Image { groups: SpecMap(), owners: SpecMap(), members: SpecMap(), slaves: SpecMap() }
 }
 
 spec fn image_of(keeper: Keeper) -> Image {
@@ -28,14 +20,7 @@ spec fn image_of(keeper: Keeper) -> Image {
     owners: SpecMap.of(keeper.owners),
     members: SpecMap.of(keeper.members.numbers),
     slaves: SpecMap.of(keeper.slaves.numbers),
-    stamps: stamps_of(keeper.machines.by_name.entries()),
-    last_stamp: keeper.machines.last_stamp,
   }
-}
-
-spec fn stamps_of(entries: [sorted.Entry<MachineName, Machine>]) -> SpecMap<MachineName, Int> {
-  last = entries.last() else return SpecMap()
-  stamps_of(entries[..entries.size - 1]).with_entry(last.key, last.value.stamp)
 }
 
 spec fn link_count(links: SpecMap<Name, Number>, number: Number) -> Int {
@@ -46,7 +31,7 @@ spec fn has_room(links: SpecMap<Name, Number>, mount: Name, number: Number) -> B
   (links.get(mount) else number) == number and link_count(links, number) < max_mounts_per_number
 }
 
-// True if the row may come next.
+// True if the row may come next in the history.
 spec fn Image.accepts(self, row: SnapshotRow) -> Bool {
   match row {
     :group(group, number) => not @groups.has(group) and not @owners.has(number)
@@ -58,8 +43,7 @@ spec fn Image.accepts(self, row: SnapshotRow) -> Bool {
         and (every mount: Name { @members.get(mount) != number })
         and any mount: Name { @slaves.get(mount) == number }
     }
-    :stamp(machine, _) => @stamps.has(machine)
-    :last_stamp(last) => every machine: MachineName { (@stamps.get(machine) else 0) <= last }
+    :stamp(_, _) | :last_stamp(_) => false
   }
 }
 
@@ -72,25 +56,15 @@ spec fn Image.with_row(self, row: SnapshotRow) -> Image {
     }
     :member(group, mount) => {
       number = @groups.get(group) else return self
-      Image { ..self, members: @members.with_entry(mount, number) }.stamped(mount)
+      Image { ..self, members: @members.with_entry(mount, number) }
     }
     :slave(group, mount) => {
       number = @groups.get(group) else return self
-      Image { ..self, slaves: @slaves.with_entry(mount, number) }.stamped(mount)
+      Image { ..self, slaves: @slaves.with_entry(mount, number) }
     }
     :freed(group) => Image { ..self, groups: @groups.without(group) }
-    :stamp(machine, stamp) => @with_stamp(machine, stamp)
-    :last_stamp(last) => Image { ..self, last_stamp: last }
+    :stamp(_, _) | :last_stamp(_) => self
   }
-}
-
-spec fn Image.stamped(self, mount: Name) -> Image {
-  machine = machine_of(mount) else return self
-  @with_stamp(machine, @last_stamp + 1)
-}
-
-spec fn Image.with_stamp(self, machine: MachineName, stamp: Int) -> Image {
-  Image { ..self, stamps: @stamps.with_entry(machine, stamp), last_stamp: max(@last_stamp, stamp) }
 }
 
 // The image that the rows lead to, or none if one of them isn't accepted.
@@ -104,6 +78,14 @@ spec fn is_snapshot_of(rows: [SnapshotRow], keeper: Keeper) -> Bool {
   replayed(rows) is some(image) and image == image_of(keeper)
 }
 
+// True if the rows give each machine's stamp, and then the last one that was issued.
+spec fn are_stamps_of(rows: [SnapshotRow], machines: Machines) -> Bool {
+  entries = machines.by_name.entries()
+  rows.size == entries.size + 1
+    and (every i in 0..entries.size { rows[i] == :stamp(entries[i].key, entries[i].value.stamp) })
+    and rows[entries.size] == :last_stamp(machines.last_stamp)
+}
+
 // The rows that have been saved so far, and the image that they lead to.
 spec type Transcript { rows: List<SnapshotRow>, image: Image }
   claim identical(replayed(@rows), some(@image))
@@ -115,11 +97,16 @@ spec fn Transcript.with_row(self, row: SnapshotRow) -> Transcript {
 }
 
 // This is what the state machine does with a snapshot as it starts. It's only here for its claim.
-pub fn restore_all(rows: [SnapshotRow], original: ProofOnly<Keeper>) -> Keeper {
-  proved require is_snapshot_of(rows, original)
+pub fn restore_all(
+  rows: [SnapshotRow],
+  stamps: [SnapshotRow],
+  original: ProofOnly<Keeper>,
+) -> Keeper {
+  proved require is_snapshot_of(rows, original) and are_stamps_of(stamps, original.machines)
 
   // **Restoring.** A snapshot is never refused, and gives the state that it was taken of.
   claim succeeds and image_of(result) == image_of(original)
+  claim if succeeds { has_same_stamps(result.machines, original.machines) }
 
   var keeper = Keeper.new()
   for at, row in rows {
@@ -130,7 +117,37 @@ pub fn restore_all(rows: [SnapshotRow], original: ProofOnly<Keeper>) -> Keeper {
     restore_row(edit keeper, row)
   }
 
+  restore_stamps(edit keeper, stamps, original)
   keeper
+}
+
+fn restore_stamps(edit keeper: Keeper, rows: [SnapshotRow], original: ProofOnly<Keeper>) {
+  proved require image_of(keeper) == image_of(original) and are_stamps_of(rows, original.machines)
+  claim succeeds and identical(image_of(keeper), image_of(old keeper))
+  claim has_same_stamps(keeper.machines, original.machines)
+
+  prove every mount: Name { keeper.has_mount(mount) == original.has_mount(mount) }
+  proof has_stamp_with_mounts(keeper)
+  proof has_stamp_with_mounts(original)
+  spec entries = original.machines.by_name.entries()
+  for at, row in rows {
+    invariant identical(image_of(keeper), image_of(old keeper))
+    invariant every name: MachineName {
+      (keeper.machines.stamp_of(name) is none) == (original.machines.stamp_of(name) is none)
+    }
+
+    invariant every i in 0..min(at, entries.size) {
+      keeper.machines.stamp_of(entries[i].key) == entries[i].value.stamp
+    }
+
+    invariant if at == rows.size { keeper.machines.last_stamp == original.machines.last_stamp }
+
+    restore_row(edit keeper, row)
+  }
+}
+
+spec fn has_same_stamps(a: Machines, b: Machines) -> Bool {
+  a.last_stamp == b.last_stamp and every name: MachineName { a.stamp_of(name) == b.stamp_of(name) }
 }
 
 // True if each number that the image has is there with its name, its members and its slaves.

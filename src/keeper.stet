@@ -1,6 +1,6 @@
 // The groups and their numbers, and the rules for changing them. Nothing here waits or uses a port.
 import ./links { Links, links_to }
-import ./machines { Machines, StampCount }
+import ./machines { Machines, StampCount, keeps_stamps, restamps }
 import ./peak { Peak }
 import ./pool { Pool }
 import ./terms { MachineName, Name, Number, Stamp, machine_of, max_mounts_per_number, same_except }
@@ -44,6 +44,10 @@ pub type Keeper {
   claim every group, number in @groups { @owners.get(number) == group }
   claim every number: Number { @owners.has(number) == @is_in_use(number) }
   claim every number: Number { @pool.is_taken(number) == @owners.has(number) }
+  // **Machines.** The index has just the members and slaves that are on some machine.
+  claim every mount: Name {
+    @machines.has(mount) == (@has_mount(mount) and machine_of(mount) is not none)
+  }
   // **Lasting names.** While a number is live or held, it keeps the name that it was issued under.
   claim every method {
     every number, group in old @owners {
@@ -69,6 +73,14 @@ pub spec fn Keeper.has_mount(self, mount: Name) -> Bool {
 
 pub spec fn Keeper.has_machine(self, machine: MachineName) -> Bool {
   any mount: Name { @has_mount(mount) and machine_of(mount) == machine }
+}
+
+// The machine's mounts, found without its index. One that's a member and a slave is here once.
+pub spec fn Keeper.mounts_on(self, machine: MachineName) -> [Name] {
+  members = @members.numbers.entry_list().map(entry => entry.key)
+  slaves = @slaves.numbers.entry_list().map(entry => entry.key)
+  members.filter(mount => machine_of(mount) == machine)
+    + slaves.filter(mount => machine_of(mount) == machine and not @members.numbers.has(mount))
 }
 
 // Returns the name of the live group that has this number.
@@ -147,6 +159,7 @@ pub fn Keeper.free(edit self, group: Name) -> Number fails Refusal {
 
   claim same_except(group, old @groups, @groups)
   claim identical(@members, old @members) and identical(@slaves, old @slaves)
+  claim identical(@machines, old @machines) and only_shrinks(old self, self)
 
   number = @groups.get(group) else fail Refusal.no_group
   if @members.count(number) > 0 { fail Refusal.has_members(@members.list(number)) }
@@ -174,6 +187,7 @@ pub fn Keeper.join(edit self, group: Name, mount: Name) -> Number fails Refusal 
     @groups.get(group) == result and @members.numbers.get(mount) == result
   }
 
+  claim if succeeds { restamps(old @machines, mount, @machines) }
   claim same_except(mount, old @members.numbers, @members.numbers)
   claim identical(@groups, old @groups) and identical(@slaves, old @slaves)
 
@@ -198,6 +212,15 @@ pub fn Keeper.leave(edit self, group: Name, mount: Name) -> Size fails Refusal {
     not @members.numbers.has(mount) and result == links_to(@members.numbers, @groups[group])
   }
 
+  claim if succeeds {
+    every number: Number {
+      number == @groups[group]
+        or links_to(@members.numbers, number) == links_to(old @members.numbers, number)
+    }
+  }
+
+  claim identical(@owners, old @owners)
+  claim keeps_stamps(old @machines, @machines)
   claim same_except(mount, old @members.numbers, @members.numbers)
   claim identical(@groups, old @groups) and identical(@slaves, old @slaves)
 
@@ -219,6 +242,7 @@ pub fn Keeper.add_slave(edit self, group: Name, mount: Name) -> Number fails Ref
     @groups.get(group) == result and @slaves.numbers.get(mount) == result
   }
 
+  claim if succeeds { restamps(old @machines, mount, @machines) }
   claim same_except(mount, old @slaves.numbers, @slaves.numbers)
   claim identical(@groups, old @groups) and identical(@members, old @members)
 
@@ -242,6 +266,7 @@ pub fn Keeper.remove_slave(edit self, mount: Name) -> Number fails Refusal {
     (old @slaves.numbers).get(mount) == result and not @slaves.numbers.has(mount)
   }
 
+  claim keeps_stamps(old @machines, @machines) and only_shrinks(old self, self)
   claim same_except(mount, old @slaves.numbers, @slaves.numbers)
   claim identical(@groups, old @groups) and identical(@members, old @members)
 
@@ -265,6 +290,33 @@ spec fn can_link(links: Links, mount: Name, number: Number) -> Bool {
 
 // Removes all of a machine's mounts, and frees the groups that lose their last member.
 pub fn Keeper.drop(edit self, machine: MachineName, stamp: Stamp) -> Dropped fails Refusal {
+  claim succeeds == ((old @machines).stamp_of(machine) == stamp)
+  claim if fails { identical(self, old self) }
+  claim if succeeds {
+    is_partly_dropped(old self, machine, self) and not @has_machine(machine)
+  }
+
+  claim if succeeds {
+    every number: Number {
+      (links_to(@members.numbers, number) == 0) == every mount, each in old @members.numbers {
+        each != number or machine_of(mount) == machine
+      }
+    }
+  }
+
+  claim every group, number in @groups { (old @groups).get(group) == number }
+  claim if fails refusal {
+    refusal == if @has_machine(machine) { Refusal.stale } else { Refusal.no_machine }
+  }
+
+  claim if succeeds {
+    result.mounts == (old self).mounts_on(machine).size
+      and result.freed == old @groups.size - @groups.size
+      and result.released == old @owners.size - @owners.size
+  }
+
+  proof has_stamp_with_mounts(self)
+  proof index_has_right_count(self, machine)
   current = @machines.stamp_of(machine) else fail Refusal.no_machine
   if stamp != current { fail Refusal.stale }
 
@@ -274,14 +326,76 @@ pub fn Keeper.drop(edit self, machine: MachineName, stamp: Stamp) -> Dropped fai
 
   // Memory may be short, so this makes no list of the mounts.
   while @machines.last_mount(machine) is some(mount) {
+    invariant is_partly_dropped(old self, machine, self)
+
     @drop_mount(mount) catch _ { panic("nothing stops a mount from being removed") }
+  }
+
+  prove every mount: Name { machine_of(mount) != machine or not @has_mount(mount) }
+  prove every number: Number {
+    (links_to(@members.numbers, number) > 0) == any _, each in @members.numbers { each == number }
+  } by {
+    prove @members.count(number) >= 0
   }
 
   Dropped { mounts, freed: group_count - @groups.size, released: number_count - @owners.size }
 }
 
+// True if only some of the machine's mounts are gone, and the groups that those left empty.
+spec fn is_partly_dropped(before: Keeper, machine: MachineName, after: Keeper) -> Bool {
+  loses_only(before.members.numbers, machine, after.members.numbers)
+    and loses_only(before.slaves.numbers, machine, after.slaves.numbers)
+    and frees_emptied_groups(before, after)
+    and keeps_stamps(before.machines, after.machines)
+    and only_shrinks(before, after)
+    and every number: Number {
+      links_to(after.members.numbers, number) <= links_to(before.members.numbers, number)
+    }
+}
+
+// True if no group or number was added.
+spec fn only_shrinks(before: Keeper, after: Keeper) -> Bool {
+  after.groups.size <= before.groups.size
+    and after.owners.size <= before.owners.size
+    and every number: Number {
+      not after.owners.has(number) or after.owners.get(number) == before.owners.get(number)
+    }
+}
+
+spec fn loses_only(
+  before: Map<Name, Number>,
+  machine: MachineName,
+  after: Map<Name, Number>,
+) -> Bool {
+  every mount: Name {
+    after.get(mount) == before.get(mount) or (machine_of(mount) == machine and not after.has(mount))
+  }
+}
+
+spec fn frees_emptied_groups(before: Keeper, after: Keeper) -> Bool {
+  every group: Name {
+    if before.groups.get(group) is some(number)
+        and links_to(before.members.numbers, number) > 0
+        and links_to(after.members.numbers, number) == 0 {
+      not after.groups.has(group)
+    } else {
+      after.groups.get(group) == before.groups.get(group)
+    }
+  }
+}
+
 // Does what the mount's agent would have done.
 fn Keeper.drop_mount(edit self, mount: Name) fails Refusal {
+  claim succeeds and not @has_mount(mount)
+  claim same_except(mount, old @members.numbers, @members.numbers)
+  claim same_except(mount, old @slaves.numbers, @slaves.numbers)
+  claim frees_emptied_groups(old self, self)
+  claim keeps_stamps(old @machines, @machines)
+  claim only_shrinks(old self, self)
+  claim every number: Number {
+    links_to(@members.numbers, number) <= links_to(old @members.numbers, number)
+  }
+
   if @slaves.numbers.has(mount) { _ = @remove_slave(mount) }
   number = @members.numbers.get(mount) else return
   group = @owners[number]
@@ -295,4 +409,45 @@ pub fn Keeper.restore_stamp(edit self, machine: MachineName, stamp: Stamp) -> Bo
 
 pub fn Keeper.restore_last_stamp(edit self, last_stamp: StampCount) -> Bool {
   @machines.restore_last_stamp(last_stamp)
+}
+
+// ## Lemmas
+
+pub proof fn has_stamp_with_mounts(keeper: Keeper) {
+  claim every machine: MachineName {
+    (keeper.machines.stamp_of(machine) is not none) == keeper.has_machine(machine)
+  } by {
+    if keeper.machines.by_name.get(machine) is some(found) {
+      found.mounts.size_counts_entries()
+      mount = found.mounts.entries()[0].key
+      prove keeper.machines.lists(machine, mount)
+      prove keeper.machines.has(mount)
+      prove keeper.has_mount(mount) and machine_of(mount) == machine
+    }
+  }
+}
+
+pub proof fn index_has_right_mounts(keeper: Keeper, machine: MachineName) {
+  claim every mount: Name {
+    keeper.machines.lists(machine, mount)
+      == (keeper.has_mount(mount) and machine_of(mount) == machine)
+  }
+}
+
+pub proof fn index_has_right_count(keeper: Keeper, machine: MachineName) {
+  claim keeper.machines.mount_count(machine) == keeper.mounts_on(machine).size
+
+  index_has_right_mounts(keeper, machine)
+  mounts = keeper.mounts_on(machine)
+  prove every mount: Name { mounts.has(mount) == keeper.machines.lists(machine, mount) }
+  prove mounts.all_distinct(mount => mount)
+  if keeper.machines.by_name.get(machine) is some(found) {
+    found.mounts.size_counts_entries()
+    found.mounts.is_ascending_when_valid()
+    indexed = found.mounts.entries().map(entry => entry.key)
+    pigeonhole(indexed, mount => mount, mounts)
+    pigeonhole(mounts, mount => mount, indexed)
+  } else {
+    prove mounts.size == 0 or mounts.has(mounts[0])
+  }
 }

@@ -1,8 +1,8 @@
 // The questions that operators can ask, and those that tell the server how long a listing would be.
-import ./keeper { Keeper }
+import ./keeper { Keeper, has_stamp_with_mounts, index_has_right_count, index_has_right_mounts }
 import ./links { links_to }
 import ./pages
-import ./terms { MachineName, Name, Number, Stamp }
+import ./terms { MachineName, Name, Number, Stamp, machine_of }
 
 pub type Query =
   | who(Number)
@@ -52,8 +52,8 @@ pub fn look_up(keeper: Keeper, query: Query) -> Finding {
     :count_slaves(number) => {
       result is :count(count) and count == links_to(keeper.slaves.numbers, number)
     }
-    :machines(_) => result is :machines(_, _)
-    :mounts(_, _) => result is :mounts(_, _, _) | :no_machine
+    :machines(after) => lists_machines(keeper, after, result)
+    :mounts(machine, after) => lists_mounts(keeper, machine, after, result)
     :count_machines(_) | :count_mounts(_, _) => result is :count(_)
   }
 
@@ -116,17 +116,57 @@ fn group_of(keeper: Keeper, mount: Name) -> Name? {
 
 // ## Machines
 
-fn list_machines(keeper: Keeper, after: MachineName?) -> Finding {
+// The index has just the machines that have mounts, so its size is their number.
+spec fn lists_machines(keeper: Keeper, after: MachineName?, finding: Finding) -> Bool {
   by_name = keeper.machines.by_name
-  page = pages.names(by_name, after).map(name => {
-    machine = by_name.get(name) else panic("a page's names are in its map")
-    ListedMachine { name, mount_count: machine.mounts.size }
-  })
+  finding is :machines(total, page)
+    and (every name: MachineName { by_name.has(name) == keeper.has_machine(name) })
+    and total == by_name.size
+    and pages.is_page(by_name, after, page.map(machine => machine.name))
+    and every machine in page { machine.mount_count == keeper.mounts_on(machine.name).size }
+}
+
+// **Listing a machine.** It pages through just the machine's mounts that TRACE finds, as it finds
+// them.
+spec fn lists_mounts(keeper: Keeper, machine: MachineName, after: Name?, finding: Finding) -> Bool {
+  if not keeper.has_machine(machine) { return finding is :no_machine }
+  finding is :mounts(total, stamp, page)
+    and keeper.machines.by_name.get(machine) is some(found)
+    and (every name: Name {
+      found.mounts.has(name) == (keeper.has_mount(name) and machine_of(name) == machine)
+    })
+    and total == keeper.mounts_on(machine).size
+    and keeper.machines.stamp_of(machine) == stamp
+    and pages.is_page(found.mounts, after, page.map(mount => mount.name))
+    and every mount in page {
+      mount.shared == keeper.members.numbers.get(mount.name)
+        and mount.master == keeper.slaves.numbers.get(mount.name)
+    }
+}
+
+fn list_machines(keeper: Keeper, after: MachineName?) -> Finding {
+  claim lists_machines(keeper, after, result)
+
+  proof has_stamp_with_mounts(keeper)
+  prove every name: MachineName {
+    keeper.machines.mount_count(name) == keeper.mounts_on(name).size
+  } by {
+    index_has_right_count(keeper, name)
+  }
+
+  by_name = keeper.machines.by_name
+  page = pages.names(by_name, after)
+    .map(name => ListedMachine { name, mount_count: keeper.machines.mount_count(name) })
 
   :machines(by_name.size, page)
 }
 
 fn list_mounts(keeper: Keeper, machine: MachineName, after: Name?) -> Finding {
+  claim lists_mounts(keeper, machine, after, result)
+
+  proof has_stamp_with_mounts(keeper)
+  proof index_has_right_mounts(keeper, machine)
+  proof index_has_right_count(keeper, machine)
   found = keeper.machines.by_name.get(machine) else return :no_machine
   page = pages.names(found.mounts, after).map(name => ListedMount {
     name,

@@ -1,6 +1,6 @@
 // A snapshot is a short history that leads to the state. It's restored by the Keeper's own methods,
-// so what's loaded keeps the Keeper's rules. The claim on `save_rows`, with the one on
-// `restore_all` in image.stet, says that what's loaded is what was saved.
+// so what's loaded keeps the Keeper's rules. The claims on `save_rows` and `save_stamps`, with
+// those on `restore_all` in image.stet, say that what's loaded is what was saved.
 part of engine
 
 type SnapshotRow =
@@ -22,6 +22,9 @@ State is state_machine.InRows {
   fn each_row(self, save: fn(take SnapshotRow)) {
     var saved: ProofOnly<Transcript> = proof_only(Transcript { rows: [], image: empty_image() })
     save_rows(@keeper, edit saved, save)
+
+    var stamps: ProofOnly<List<SnapshotRow>> = proof_only([])
+    save_stamps(@keeper.machines, edit stamps, save)
   }
 
   fn restore(edit self, row: SnapshotRow) {
@@ -63,16 +66,6 @@ fn save_rows(keeper: Keeper, edit saved: ProofOnly<Transcript>, save: fn(take Sn
 
     save_group(keeper, group, number, edit saved, save)
   }
-
-  save_stamps(keeper.machines, edit saved, save)
-}
-
-fn save_stamps(machines: Machines, edit saved: ProofOnly<Transcript>, save: fn(take SnapshotRow)) {
-  for entry in machines.by_name.iter() {
-    save_row(:stamp(entry.key, entry.value.stamp), edit saved, save)
-  }
-
-  save_row(:last_stamp(machines.last_stamp), edit saved, save)
 }
 
 fn save_group(
@@ -116,11 +109,41 @@ fn save_group(
   }
 }
 
-// Every row goes through here, so that the transcript has just what was saved.
+// Every row of the history goes through here, so that the transcript has just what was saved.
 fn save_row(take row: SnapshotRow, edit saved: ProofOnly<Transcript>, save: fn(take SnapshotRow)) {
   proved require saved.image.accepts(row)
 
   saved = proof_only(saved.with_row(row))
+  save(row)
+}
+
+fn save_stamps(
+  machines: Machines,
+  edit saved: ProofOnly<List<SnapshotRow>>,
+  save: fn(take SnapshotRow),
+) {
+  proved require saved.is_empty()
+  claim are_stamps_of(saved, machines)
+
+  spec entries = machines.by_name.entries()
+  for entry in machines.by_name.iter() {
+    invariant saved.size <= entries.size and identical(_rest.entries(), entries[saved.size..])
+    invariant every i in 0..saved.size {
+      saved[i] == :stamp(entries[i].key, entries[i].value.stamp)
+    }
+
+    save_stamp_row(:stamp(entry.key, entry.value.stamp), edit saved, save)
+  }
+
+  save_stamp_row(:last_stamp(machines.last_stamp), edit saved, save)
+}
+
+fn save_stamp_row(
+  take row: SnapshotRow,
+  edit saved: ProofOnly<List<SnapshotRow>>,
+  save: fn(take SnapshotRow),
+) {
+  saved = proof_only(saved + [row])
   save(row)
 }
 

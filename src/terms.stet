@@ -23,7 +23,11 @@ pub type MachineName = Text where is_name(it) and not it.has(':')
 pub type Stamp = Int where it >= 1
 
 // Returns none if the mount's name has no colon, or begins with one.
-pub fn machine_of(mount: Name) -> MachineName? { MachineName.of(mount[..try mount.find(':')]) }
+pub fn machine_of(mount: Name) -> MachineName? {
+  claim every machine: MachineName { (result == machine) == mount.starts_with(machine + ":") }
+
+  MachineName.of(mount[..try mount.find(':')])
+}
 
 // True if the two maps agree on every name but this one.
 pub spec fn same_except(name: Name, before: Map<Name, Number>, after: Map<Name, Number>) -> Bool {
