@@ -418,11 +418,8 @@ pub proof fn has_stamp_with_mounts(keeper: Keeper) {
     (keeper.machines.stamp_of(machine) is not none) == keeper.has_machine(machine)
   } by {
     if keeper.machines.by_name.get(machine) is some(found) {
-      found.mounts.size_counts_entries()
       mount = found.mounts.entries()[0].key
       prove keeper.machines.lists(machine, mount)
-      prove keeper.machines.has(mount)
-      prove keeper.has_mount(mount) and machine_of(mount) == machine
     }
   }
 }

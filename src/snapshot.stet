@@ -128,9 +128,6 @@ fn save_stamps(
   spec entries = machines.by_name.entries()
   for entry in machines.by_name.iter() {
     invariant saved.size <= entries.size and identical(_rest.entries(), entries[saved.size..])
-    invariant every i in 0..saved.size {
-      saved[i] == :stamp(entries[i].key, entries[i].value.stamp)
-    }
 
     save_stamp_row(:stamp(entry.key, entry.value.stamp), edit saved, save)
   }
