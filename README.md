@@ -4,12 +4,12 @@ A TCP server that issues the shared and master numbers of mount peer groups, and
     stet build
     tmp/main --listen 127.0.0.1:7400 --data data
 
-SIGTERM or Ctrl-C stops it. There's no sign-in, so listen only where agents and operators can reach it. After the first start, set `DATA_THERE=1`, so that a missing data folder is an error and doesn't restart the numbers from 1. After a crash, start and stop the same build once before you upgrade.
+SIGTERM or Ctrl-C stops it. There's no sign-in, so listen only where agents and operators can reach it. After the first start, set `DATA_THERE=1`, so that a missing data folder is an error and doesn't restart the numbers from 1. After a crash, start and stop the same build once before you upgrade. Data from a build without `DROP` opens, but such a build can't open it again afterward, so keep a copy if you may go back.
 
-The memory limit is the container's or the machine's, unless you set one, as in `STET_MEMORY=2G`. Allow 512 MB or more if groups may be very large, since the longest listing takes about 110 MB to send.
+The memory limit is the container's or the machine's, unless you set one, as in `STET_MEMORY=2G`. Allow 512 MB or more if groups may be very large, since the longest listing takes about 110 MB to send. A mount that's on a machine is indexed, so it takes 30 to 50% more memory than it did before `DROP`, and about twice as much if it's that machine's only one.
 
 ## The protocol
-A request is one line of words. You choose the names of groups and mounts, which are 1 to 255 printable ASCII characters with no spaces. A mount's name has to be unique in the cluster, so include its machine. Here's a session, with each reply to the right of its request:
+A request is one line of words. You choose the names of groups and mounts, which are 1 to 255 printable ASCII characters with no spaces. A mount's name has to be unique in the cluster, so begin it with its machine and a colon: `n1:/srv` is on `n1`, and `n10:/srv` isn't. A name that has no colon, or begins with one, is on no machine. Here's a session, with each reply to the right of its request:
 
     CREATE web                 OK 1
     JOIN web node1:/srv        OK 1
@@ -34,38 +34,69 @@ A request is one line of words. You choose the names of groups and mounts, which
 | `FREE group` | Ends a group that has no members | its number, and how many slaves still hold that | `no_group`, or `has_members N` and N lines of `member MOUNT` |
 | `WHO number` | Says what names a number | `free`, or else `live` or `held` and `group=G members=M slaves=N`, with N lines of `slave MOUNT` | |
 | `TRACE mount` | Says what a mount names | `shared=NUMBER master=NUMBER`, with 0 for none | |
+| `MACHINES [after]` | Lists the machines | `machines=TOTAL listed=N`, with N lines of `machine NAME mounts=COUNT` | |
+| `MOUNTS machine [after]` | Lists a machine's mounts | `mounts=TOTAL stamp=STAMP listed=N`, with N lines of `mount MOUNT shared=NUMBER master=NUMBER` | `no_machine` |
+| `DROP machine stamp` | Removes all of a machine's mounts | `mounts=M freed=F released=R` | `no_machine`, `stale` |
 
 In `WHO`, `held` means that the group was freed and the slaves that follow are what keeps its number. A slave that's also a member of a group has `group=G` after its name. `full` means that the group has 100,000 members, or 100,000 slaves.
+
+A machine exists while any mount of it is a member or a slave, and a mount that's both counts once. `MACHINES` and `MOUNTS` list the first 1,000 names at most, sorted byte by byte. To go on, give the last one as `after`, and they list only names that sort after it. TOTAL always counts everything. A machine's name with a colon in it is `ERR syntax`.
 
 Any request may also get one of these:
 - `ERR syntax`: the line isn't a request. The connection is closed, and no later line is run.
 - `ERR unavailable`: the disk or memory is full or failing, and nothing was done.
-- `ERR in_doubt`: it may or may not have been done, as when there's no reply at all. Send it again: a repeated `CREATE` gives the group's number in `exists`, and a repeated `JOIN` or `SLAVE` changes nothing. But a repeated `FREE` can end a new, empty group that has been given the same name meanwhile.
+- `ERR in_doubt`: it may or may not have been done, as when there's no reply at all. Send it again: a repeated `CREATE` gives the group's number in `exists`, and a repeated `JOIN` or `SLAVE` changes only its machine's stamp. A `DROP` that was done gets `no_machine` or `stale` the next time. But a repeated `FREE` can end a new, empty group that has been given the same name meanwhile.
 
 You may send requests without waiting, and the replies come in order. Each succeeds or fails by itself, so wait for a `SLAVE`'s `OK` before you send the `FREE` that relies on it.
+
+## Clearing a machine
+When a machine dies or reboots, its slaves go on holding numbers, and its members keep their groups from being freed. To clear it:
+
+1. Read its stamp with `MOUNTS`.
+2. Only then decide that its mounts are gone, by checking the machine itself.
+3. Send `DROP` with that stamp.
+
+**Read the stamp before you decide.** It changes whenever a `JOIN` or `SLAVE` of one of the machine's mounts succeeds, even a repeated one, and it never comes back. So if the machine's agent records anything after step 1, the `DROP` gets `ERR stale` and removes nothing. Then start again from step 1, and don't just resend it with the new stamp: a stamp that's read after you've decided doesn't protect a machine that came back in between.
+
+    MACHINES                   OK machines=2 listed=2
+                               machine node1 mounts=2
+                               machine node2 mounts=1
+    MOUNTS node1               OK mounts=2 stamp=17 listed=2
+                               mount node1:/log shared=2 master=0
+                               mount node1:/srv shared=1 master=0
+    DROP node1 17              OK mounts=2 freed=2 released=1
+    WHO 1                      OK held group=web members=0 slaves=1
+                               slave node2:/srv
+
+`DROP` takes each mount out of its group, and forgets each as a slave, all in one step. A group that loses its last member is freed, and its number stays held if another slave names it. A group that was empty already stays live. The reply says that M mounts were removed, F groups were freed, and R numbers that were live or held are now neither. It works when memory is short, and never waits for a slow reader.
 
 ## What's proved
 These hold for any number of groups and mounts, whatever commands or snapshot led to the state.
 - No two live groups share a number, and a group keeps its number until it's freed.
 - A new group gets the smallest number that's neither live nor held, and so never one that a slave names.
 - A number is held exactly while a slave names it. Its held count is the number of those slaves, and that's the count that `FREE` and `UNSLAVE` answer with.
-- A held number keeps the name of the group that it was issued to. Until its own `UNSLAVE`, a slave leads to the same number and name.
-- A live group is freed exactly if it has no members, and the refusal lists exactly those members.
+- A held number keeps the name of the group that it was issued to. Until its own `UNSLAVE`, or its machine's `DROP`, a slave leads to the same number and name.
+- `FREE` frees a live group exactly if it has no members, and the refusal lists exactly those members.
 - Each command succeeds just when it should, and answers with the numbers in the table above. Otherwise it gives the right refusal, with the right number in `exists`, `other_group` or `other_master`. src/contract.stet spells these out.
-- A refused command changes nothing, and one that succeeds changes no other group's number and no other mount's group or master.
+- A refused command changes nothing, and one that succeeds changes no other group's number and no other mount's group or master, apart from what a `DROP` removes.
+- `DROP` succeeds just when it has the machine's stamp. It removes all of that machine's mounts and changes no others, frees just the groups that lose their last member, and counts all that correctly.
+- A machine's stamp changes just when a `JOIN` or `SLAVE` of one of its mounts succeeds. It never comes back, even after the machine has had no mounts, so a `DROP` with an earlier stamp changes nothing.
 - `WHO` finds the right group, its count of members, and just the slaves that name the number, each with its own group. `TRACE` finds the mount's group and master.
-- The rows of a snapshot never contradict each other. Restoring them in order gives the same groups, numbers, held names, members and slaves.
+- `MACHINES` and `MOUNTS` find exactly the machines and mounts that `TRACE` does, with the right totals, numbers and stamp. Each lists the first 1,000 after the name that it's given, in order.
+- The rows of a snapshot never contradict each other. Restoring them in order gives the same groups, numbers, held names, members, slaves and stamps.
 - Parsing a line, running it and wording its reply never panic, unless memory or the numbers run out.
 
 The proofs about requests begin at a parsed command or query, and end at an answer that isn't worded yet. They don't cover the event loop, even for panics. The proof about snapshots is about their rows, and not the file that holds them.
 
 ## What's checked at run time
-- Each row of a snapshot is checked as it loads, and one that contradicts the earlier rows stops the server, by a panic with exit code 101. That's tested on the built program, with nine kinds of contradiction.
+- Each row of a snapshot is checked as it loads, and one that contradicts the earlier rows stops the server, by a panic with exit code 101. That's tested on the built program, with eleven kinds of contradiction.
 
 ## What's only tested
 - That each line runs the right command, and that the reply is worded and sorted correctly. These are compared with a plain model, on up to 25 groups and 80 mounts.
-- That a snapshot's rows reach the disk and come back, and that confirmed commands survive shutdowns, crashes, power failures and disk faults. Also that `DATA_THERE=1` refuses a missing folder, and that two servers can't share one.
+- That a snapshot's rows reach the disk and come back, and that confirmed commands survive shutdowns, crashes, power failures and disk faults, and that a `DROP` is then whole or not done. Also that data from before `DROP` opens, with stamps that last, that `DATA_THERE=1` refuses a missing folder, and that two servers can't share one.
 - Agents that send every kind of command at once, across a restart. One test checks the held counts at every step, and another that some one order of the requests explains all the replies.
 - The rest of the event loop: the order of replies, the longest line, slow readers, how much is listed at once, both timeouts, and shutting down.
-- That groups and mounts give their memory back when they're removed.
-- The limits, on the built program: the largest group, 10,000 connections, listings that wait while other requests go on, and which requests work when memory is short.
+- That groups, mounts and machines give their memory back when they're removed.
+- The limits, on the built program: the largest group, a `DROP` of 200,000 mounts, 10,000 connections, listings that wait while other requests go on, and which requests work when memory is short.
+
+That `MOUNTS` and `DROP` take no longer in a large cluster was only measured by hand: among a million mounts, a machine of 1,000 took 1 ms to list and 2 ms to drop.
