@@ -94,7 +94,7 @@ The proofs about requests begin at a parsed command or query, and end at an answ
 ## What's only tested
 - That each line runs the right command, and that the reply is worded and sorted correctly. These are compared with a plain model, on up to 25 groups and 80 mounts.
 - That a snapshot's rows reach the disk and come back, and that confirmed commands survive shutdowns, crashes, power failures and disk faults, and that a `DROP` is then whole or not done. Also that data from before `DROP` opens, with stamps that last, that `DATA_THERE=1` refuses a missing folder, and that two servers can't share one.
-- Agents that send every kind of command at once, across a restart. One test checks the held counts at every step, and another that some one order of the requests explains all the replies.
+- Agents that send every kind of command at once, across a restart. Two tests check the held counts at every step, and another that some one order of the requests explains all the replies.
 - The rest of the event loop: the order of replies, the longest line, slow readers, how much is listed at once, both timeouts, and shutting down.
 - That groups, mounts and machines give their memory back when they're removed.
 - The limits, on the built program: the largest group, a `DROP` of 200,000 mounts, 10,000 connections, listings that wait while other requests go on, and which requests work when memory is short.

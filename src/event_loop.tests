@@ -148,10 +148,8 @@ fn Agent.link(edit self, command: Str, group: Group, mount: Str) -> Belief? {
 }
 
 // Takes a mount through its life as a member and a slave, once for each group, while other agents
-// create, join and free the same groups. Then the machine dies with the mount in use, and is
-// dropped.
-fn run_agent(machine: Str, groups: [Group]) {
-  mount = "{machine}:/mnt"
+// create, join and free the same groups.
+fn run_agent(mount: Str, groups: [Group]) {
   var agent = connect() catch _ { reconnect() }
   for group in groups {
     _ = agent.ask("CREATE {group.name}")
@@ -165,9 +163,21 @@ fn run_agent(machine: Str, groups: [Group]) {
     Cluster.forget(mount)
     _ = agent.ask("UNSLAVE {mount}")
   }
+}
 
-  for command in ["JOIN", "SLAVE"] { _ = agent.link(command, sim.one_of(Group.all), mount) }
+// Drops a machine whose mount is in use, which mustn't upset what the other agents believe.
+fn run_dying_agent(machine: Str, group: Group) {
+  mount = "{machine}:/mnt"
+  var agent = connect() catch _ { reconnect() }
+  _ = agent.ask("CREATE {group.name}")
+  if agent.link("JOIN", group, mount) is some(belief) { Cluster.believe_member(mount, belief) }
+  if agent.link("SLAVE", sim.one_of(Group.all), mount) is some(belief) {
+    Cluster.believe(mount, belief)
+  }
+
   if agent.ask("MOUNTS {machine} {mount}") is ["OK", _, stamp, "listed=0"] {
+    Cluster.forget_member(mount)
+    Cluster.forget(mount)
     _ = agent.ask("DROP {machine} {stamp.trim_prefix("stamp=")}")
   }
 }
@@ -184,30 +194,22 @@ fn serve_cluster(listener: net.Conn) {
 fn serve_with_restart(listener: net.Conn) {
   tasks.cancel_when(
     () => serve_cluster(listener),
-    () => { _ = tasks.sleep(step_time * (2 + Sim.below(20))) },
+    () => { _ = tasks.sleep(step_time * (2 + Sim.below(10))) },
   )
   serve_cluster(net.listen("127.0.0.1", server_port) catch _ { return })
 }
 
-test "held counts are right at every step, while agents act at once and meet a restart"
-    with fake_net, Cluster = ClusterState {} {
+fn check_every_step(run_machine: concurrent fn(Str) -> Bool) {
   listener = net.listen("127.0.0.1", server_port)
   finished = always(
     () => Cluster.has_right_counts()
       and Cluster.has_right_masters()
-      and Cluster.has_right_members()
-      and Cluster.has_right_machines(),
+      and Cluster.has_right_members(),
     () => simulate(() => {
       var finished = List<Bool>()
       _ = tasks.race(
         () => {
-          finished = tasks.map_index(agent_count, i => {
-            run_agent("node-{i}", [sim.one_of(Group.all), sim.one_of(Group.all)]) catch _ {
-              return false
-            }
-
-            true
-          })
+          finished = tasks.map_index(agent_count, i => run_machine("node-{i}"))
         },
         () => serve_with_restart(listener),
       )
@@ -217,6 +219,28 @@ test "held counts are right at every step, while agents act at once and meet a r
 
   // An agent only gives up if the network fails it.
   expect sim.had_generated_fault() or finished.all(each => each)
+}
+
+test "held counts are right at every step, while agents act at once and meet a restart"
+    with fake_net, Cluster = ClusterState {} {
+  check_every_step(machine => {
+    run_agent("{machine}:/mnt", [sim.one_of(Group.all), sim.one_of(Group.all)]) catch _ {
+      return false
+    }
+
+    true
+  })
+}
+
+test "held counts are right at every step, while machines are dropped at once"
+    with fake_net, Cluster = ClusterState {} {
+  always(
+    () => Cluster.has_right_machines(),
+    () => check_every_step(machine => {
+      run_dying_agent(machine, sim.one_of(Group.all)) catch _ { return false }
+      true
+    }),
+  )
 }
 
 // ## How much a batch lists
