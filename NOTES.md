@@ -1,5 +1,11 @@
 # Notes
 
+## Open question
+- Should a `RENAME` change stamps? Its ticket doesn't say, and until now only `JOIN` and `SLAVE` did. But
+  rule 7 needs it, or a `DROP` with an earlier stamp would remove a mount that had just been renamed onto
+  the machine. So the new name's machine gets a new stamp, even if the mount was on it already. A machine
+  that only loses the mount keeps its stamp, as after a `LEAVE`.
+
 ## Rules that must always hold
 1. No two live groups ever share a number.
 2. A new group gets the smallest number that is neither live nor held, so a number that a slave still
@@ -10,9 +16,13 @@
 5. A refused request changes nothing.
 6. What an agent was told `OK` about survives a restart, a crash or a power failure.
 7. A `DROP` never removes anything if one of the machine's mounts was recorded after its stamp was read.
+   A `RENAME` records the mount under its new name.
 8. A `DROP` happens whole or not at all, to other clients and across a crash, and changes no mount that
    isn't on that machine. Rules 1 to 6 hold after it as after any request.
 9. `MACHINES` and `MOUNTS` show exactly the mounts that `TRACE` finds on each machine.
+10. A `RENAME` changes no group's number, no count of members or slaves, and no other mount.
+11. A mount that's being renamed is always known by exactly one of its two names, to other clients and
+    across a crash.
 
 ## Other rules
 - Numbers start at 1.
@@ -28,7 +38,8 @@
 - Groups, members and slaves belong to no connection and never expire. Those of an agent that has gone
   stay until someone removes them.
 - A machine's stamp changes just when a `JOIN` or `SLAVE` of one of its mounts succeeds, even a repeated
-  one. A restart keeps it, and the machine never gets an earlier one back, even after it had no mounts.
+  one, or a `RENAME` to a name that's on it. A restart keeps it, and the machine never gets an earlier one
+  back, even after it had no mounts.
 - The last word of `MACHINES` is a machine's name, so a colon in it is `ERR syntax`. That of `MOUNTS` may
   be any name. A stamp is read as `WHO`'s number is, so 0 is `ERR syntax` and not `ERR stale`.
 - A machine may have any number of mounts. The time for `MOUNTS` and `DROP` depends on those, and not on
@@ -43,9 +54,10 @@
   clients haven't finished reading, or in 64 MB if memory is getting short. One of over 100 names also
   waits behind any that are waiting already. A `DROP`, or a `FREE` that succeeds, lists none, so it never
   waits for a slow reader, and nor do other connections' other requests.
-- Only memory limits the number of groups and mounts. When it's short, `CREATE`, `JOIN` and `SLAVE` get
-  `ERR unavailable`, and the other requests still work. Buffers and a snapshot that's being written
-  count too, so a shortage may pass by itself. Removing groups and mounts makes room, with no restart.
+- Only memory limits the number of groups and mounts. When it's short, `CREATE`, `JOIN`, `SLAVE` and
+  `RENAME` get `ERR unavailable`, even a `RENAME` to a shorter name, and the other requests still work.
+  Buffers and a snapshot that's being written count too, so a shortage may pass by itself. Removing
+  groups and mounts makes room, with no restart.
 - A shutdown spends up to 4 seconds answering the requests that it has read, and waits longer only for
   the disk.
 - There's no sign-in, so anyone who can reach the port may do everything.
