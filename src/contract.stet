@@ -26,6 +26,7 @@ pub spec fn is_allowed(keeper: Keeper, command: Command) -> Bool {
     }
     :unslave(mount) => slaves.has(mount)
     :drop(machine, stamp) => keeper.machines.stamp_of(machine) == stamp
+    :rename(mount, new_name) => keeper.has_mount(mount) and not keeper.has_mount(new_name)
   }
 }
 
@@ -64,6 +65,11 @@ pub spec fn is_right_refusal(keeper: Keeper, command: Command, refusal: Refusal)
     } else {
       refusal is :no_machine
     }
+    :rename(mount, _) => if keeper.has_mount(mount) {
+      refusal is :taken
+    } else {
+      refusal is :no_mount
+    }
   }
 }
 
@@ -101,6 +107,22 @@ pub spec fn is_right_change(before: Keeper, command: Command, after: Keeper) -> 
           }
         }
     }
+    :rename(mount, new_name) => {
+      moves_link(before.members.numbers, mount, new_name, after.members.numbers)
+        and moves_link(before.slaves.numbers, mount, new_name, after.slaves.numbers)
+        and identical(after.groups, before.groups)
+    }
+  }
+}
+
+spec fn moves_link(
+  before: Map<Name, Number>,
+  mount: Name,
+  new_name: Name,
+  after: Map<Name, Number>,
+) -> Bool {
+  after.get(new_name) == before.get(mount) and not after.has(mount) and every other: Name {
+    other == mount or other == new_name or after.get(other) == before.get(other)
   }
 }
 
@@ -129,6 +151,19 @@ pub spec fn has_all_members(keeper: Keeper, machine: MachineName, number: Number
 pub spec fn has_right_stamps(before: Keeper, command: Command, after: Keeper) -> Bool {
   match command {
     :join(_, mount) | :slave(_, mount) => restamps(before.machines, mount, after.machines)
+    :rename(mount, new_name) => {
+      after.machines.last_stamp
+          == before.machines.last_stamp + (if machine_of(new_name) is none { 0 } else { 1 })
+        and every machine: MachineName {
+          if machine_of(new_name) == machine {
+            after.machines.stamp_of(machine) == after.machines.last_stamp
+          } else if machine_of(mount) == machine and not after.has_machine(machine) {
+            after.machines.stamp_of(machine) is none
+          } else {
+            after.machines.stamp_of(machine) == before.machines.stamp_of(machine)
+          }
+        }
+    }
     :create(_) | :free(_) | :leave(_, _) | :unslave(_) | :drop(_, _) => {
       keeps_stamps(before.machines, after.machines)
     }
@@ -190,6 +225,11 @@ pub spec fn is_right_answer(
         and dropped.mounts == before.mounts_on(machine).size
         and dropped.freed == before.groups.size - after.groups.size
         and dropped.released == before.owners.size - after.owners.size
+    }
+    :rename(_, new_name) => {
+      answer is :renamed(shared, master)
+        and shared == after.members.numbers.get(new_name)
+        and master == after.slaves.numbers.get(new_name)
     }
   }
 }

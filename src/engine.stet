@@ -23,6 +23,7 @@ pub type Command =
   | slave(group: Name, mount: Name)
   | unslave(mount: Name)
   | drop(machine: MachineName, stamp: Stamp)
+  | rename(mount: Name, new_name: Name)
 
 pub Command is Bytes
 
@@ -31,6 +32,7 @@ pub type Answer =
   | members_left(Size)
   | held_by(number: Number, slaves: Size)
   | dropped(Dropped)
+  | renamed(shared: Number?, master: Number?)
 
 pub type Request = state_machine.Call<Command, Query>
 pub type Reply = state_machine.Reply<Answer, Refusal, Finding>
@@ -78,12 +80,14 @@ pub fn listing_size(request: Request) -> Size? {
 }
 
 // Whether the request may make later listings longer, which it does by one name at most.
-pub fn adds_mount(request: Request) -> Bool { request is :execute(:join(_, _) | :slave(_, _)) }
+pub fn adds_mount(request: Request) -> Bool {
+  request is :execute(:join(_, _) | :slave(_, _) | :rename(_, _))
+}
 
 // When memory is short, only these commands are refused, so that agents can still make room.
 fn may_grow(command: Command) -> Bool {
   match command {
-    :create(_) | :join(_, _) | :slave(_, _) => true
+    :create(_) | :join(_, _) | :slave(_, _) | :rename(_, _) => true
     :free(_) | :leave(_, _) | :unslave(_) | :drop(_, _) => false
   }
 }
@@ -158,5 +162,9 @@ pub fn execute(edit keeper: Keeper, command: Command) -> Answer fails Refusal {
       :held_by(number, keeper.held_count(number))
     }
     :drop(machine, stamp) => :dropped(keeper.drop(machine, stamp))
+    :rename(mount, new_name) => {
+      keeper.rename(mount, new_name)
+      :renamed(keeper.members.numbers.get(new_name), keeper.slaves.numbers.get(new_name))
+    }
   }
 }

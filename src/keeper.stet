@@ -17,6 +17,8 @@ pub type Refusal =
   | full                     // The group has as many members, or slaves, as it may.
   | no_machine               // No mount of that machine is a member or a slave.
   | stale                    // That isn't the machine's stamp now.
+  | no_mount                 // The mount is neither a member nor a slave.
+  | taken                    // A member or a slave already has that name.
 
 // How many mounts a DROP removed, how many groups it freed, and how many numbers it made available.
 pub data Dropped { mounts: Size, freed: Size, released: Size }
@@ -67,7 +69,7 @@ pub spec fn Keeper.is_held(self, number: Number) -> Bool {
 
 pub spec fn Keeper.is_in_use(self, number: Number) -> Bool { @is_live(number) or @is_held(number) }
 
-pub spec fn Keeper.has_mount(self, mount: Name) -> Bool {
+pub fn Keeper.has_mount(self, mount: Name) -> Bool {
   @members.numbers.has(mount) or @slaves.numbers.has(mount)
 }
 
@@ -284,6 +286,19 @@ spec fn can_link(links: Links, mount: Name, number: Number) -> Bool {
     some(current) => current == number
     none => links_to(links.numbers, number) < max_mounts_per_number
   }
+}
+
+// ## Renaming
+
+// Gives a mount a new name, with the same group and the same master.
+pub fn Keeper.rename(edit self, mount: Name, new_name: Name) fails Refusal {
+  if not @has_mount(mount) { fail Refusal.no_mount }
+  if @has_mount(new_name) { fail Refusal.taken }
+
+  @members.rename(mount, new_name)
+  @slaves.rename(mount, new_name)
+  @machines.remove(mount)
+  @machines.record(new_name)  // The new stamp keeps a late DROP from removing the mount.
 }
 
 // ## Machines

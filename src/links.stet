@@ -70,3 +70,12 @@ pub fn Links.remove(edit self, mount: Name) {
     @mounts_peak.trim_map(edit @mounts)
   }
 }
+
+// Moves a mount's link, if it has one, to its new name.
+pub fn Links.rename(edit self, mount: Name, new_name: Name) {
+  require not @numbers.has(new_name)
+
+  number = @numbers.get(mount) else return
+  @remove(mount)
+  @add(new_name, number)
+}

@@ -394,6 +394,7 @@ test "a stamp changes just when one of the machine's mounts is recorded" {
       ("JOIN red n1:/b", true),
       ("SLAVE red n1:/b", true),
       ("SLAVE red n1:/d", true),
+      ("RENAME n1:/a n1:/d", true),
       ("JOIN green n1:/a", false),
       ("SLAVE green n1:/b", false),
       ("JOIN blue n1:/d", false),
@@ -402,6 +403,9 @@ test "a stamp changes just when one of the machine's mounts is recorded" {
       ("LEAVE red n1:/a", false),
       ("UNSLAVE n1:/b", false),
       ("FREE green", false),
+      ("RENAME n1:/a n2:/a", false),
+      ("RENAME n1:/a n1:/a", false),
+      ("RENAME n1:/d n1:/e", false),
     )
     _ = send("a", line)
     expect (stamp_of("a", "n1") != before) == changes
@@ -514,6 +518,72 @@ test "a DROP that races a rebooted agent never removes what that agent was told 
     expect replies[0] == "ERR stale" or replies[0] == "OK mounts=2 freed=0 released=0"
     expect counts.any(count => replies[2] == "OK live group=red members={count} slaves=0")
     expect send("a", "WHO 1") == "OK live group=red members={counts[2]} slaves=0"
+  })
+}
+
+// ## Renaming
+
+test "a renamed mount keeps its group and its master, and its old name can be used again" {
+  with_server(() => {
+    expect send("a", "CREATE web\nCREATE logs\nCREATE old") == "OK 1\nOK 2\nOK 3"
+    for line in [
+      "JOIN web n1:/a",
+      "JOIN web n2:/a",
+      "JOIN web srv",
+      "JOIN logs n1:/stage",
+      "SLAVE web n1:/stage",
+      "SLAVE old n2:/d",
+      "FREE old",
+    ] {
+      expect send("a", line).starts_with("OK")
+    }
+
+    expect send("a", "RENAME n1:/stage n1:/pod") == "OK shared=2 master=1"
+    expect send("a", "TRACE n1:/stage") == "OK shared=0 master=0"
+    expect send("a", "WHO 1") == "OK live group=web members=3 slaves=1\nslave n1:/pod group=logs"
+    expect send("a", "FREE logs") == "ERR has_members 1\nmember n1:/pod"
+
+    expect send("a", "RENAME n2:/d n2:/e") == "OK shared=0 master=3"
+    expect send("a", "WHO 3") == "OK held group=old members=0 slaves=1\nslave n2:/e"
+    expect send("a", "CREATE x") == "OK 4"
+
+    expect send("a", "RENAME n1:/stage n1:/pod\nRENAME n9:/a n9:/a") == "ERR no_mount\nERR no_mount"
+    expect send("a", "RENAME n1:/a n2:/e\nRENAME n1:/a n1:/a") == "ERR taken\nERR taken"
+    expect send("a", "TRACE n1:/a") == "OK shared=1 master=0"
+    expect send("other", "RENAME n1:/a") == "ERR syntax"
+
+    expect send("a", "RENAME srv n3:/srv") == "OK shared=1 master=0"
+    expect send("a", "MACHINES")
+      == "OK machines=3 listed=3\nmachine n1 mounts=2\nmachine n2 mounts=2\nmachine n3 mounts=1"
+    expect send("a", "RENAME n3:/srv n1:/srv") == "OK shared=1 master=0"
+    expect send("a", "MACHINES")
+      == "OK machines=2 listed=2\nmachine n1 mounts=3\nmachine n2 mounts=2"
+
+    restart(each(Stop.shutdown, Stop.crash, Stop.power_failure))
+    expect send("b", "TRACE n1:/srv\nTRACE srv") == "OK shared=1 master=0\nOK shared=0 master=0"
+    expect send("b", "JOIN x n1:/stage") == "OK 4"
+    expect send("b", "UNSLAVE n2:/d\nUNSLAVE n2:/e\nCREATE y") == "ERR not_slave\nOK 3 0\nOK 3"
+  })
+}
+
+test "a late DROP doesn't remove a mount that has been renamed onto its machine" {
+  with_server(() => {
+    _ = send("a", "CREATE red\nJOIN red n1:/a\nJOIN red n2:/a\nJOIN red plain")
+    stamp = stamp_of("a", "n1")
+    expect send("a", "RENAME {each("n1:/a", "n2:/a", "plain")} n1:/new") == "OK shared=1 master=0"
+    restart(each(Stop.shutdown, Stop.crash))
+    expect send("b", "DROP n1 {stamp}\nTRACE n1:/new") == "ERR stale\nOK shared=1 master=0"
+  })
+}
+
+test "a DROP still clears a machine that a mount has been renamed off, and spares that mount" {
+  with_server(() => {
+    _ = send("a", "CREATE red\nJOIN red n1:/a\nJOIN red n1:/b")
+    stamp = stamp_of("a", "n1")
+    new_name = each("n10:/b", "n1", ":n1:/b")
+    expect send("a", "RENAME n1:/b {new_name}") == "OK shared=1 master=0"
+    expect send("a", "DROP n1 {stamp}") == "OK mounts=1 freed=0 released=0"
+    expect send("a", "TRACE {new_name}") == "OK shared=1 master=0"
   })
 }
 

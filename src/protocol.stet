@@ -23,6 +23,7 @@ pub fn parse(line: [u8]) -> Request? {
     ["LEAVE", group, mount] => :execute(:leave(try Name.of(group), try Name.of(mount)))
     ["SLAVE", group, mount] => :execute(:slave(try Name.of(group), try Name.of(mount)))
     ["UNSLAVE", mount] => :execute(:unslave(try Name.of(mount)))
+    ["RENAME", mount, new_name] => :execute(:rename(try Name.of(mount), try Name.of(new_name)))
     ["DROP", machine, stamp] => {
       :execute(:drop(try MachineName.of(machine), try Stamp.of(try stamp.parse_digits(10))))
     }
@@ -56,6 +57,7 @@ fn format_answer(answer: Answer) -> Text {
     :held_by(number, slaves) => "OK {number} {slaves}\n"
     :dropped(counts) =>
       "OK mounts={counts.mounts} freed={counts.freed} released={counts.released}\n"
+    :renamed(shared, master) => format_mount(shared, master)
   }
 }
 
@@ -71,6 +73,8 @@ fn format_refusal(take refusal: Refusal) -> Text {
     :full => "ERR full\n"
     :no_machine => "ERR no_machine\n"
     :stale => "ERR stale\n"
+    :no_mount => "ERR no_mount\n"
+    :taken => "ERR taken\n"
   }
 }
 
@@ -78,12 +82,16 @@ fn format_finding(take finding: Finding) -> Text {
   match take finding {
     :unused => "OK free\n"
     :in_use(usage) => format_usage(usage)
-    :mount(shared, master) => "OK shared={shared else 0} master={master else 0}\n"
+    :mount(shared, master) => format_mount(shared, master)
     :machines(total, page) => format_machines(total, page)
     :mounts(total, stamp, page) => format_mounts(total, stamp, page)
     :no_machine => "ERR no_machine\n"
     :count(count) => "OK {count}\n"
   }
+}
+
+fn format_mount(shared: Number?, master: Number?) -> Text {
+  "OK shared={shared else 0} master={master else 0}\n"
 }
 
 fn format_usage(take usage: Usage) -> Text {

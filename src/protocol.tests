@@ -9,6 +9,11 @@ test is_request {
   "create red"                       => false
   "CREATE red green"                 => false
   "SLAVE red"                        => false
+  "RENAME n1:/a :"                   => true
+  "RENAME a {"x".repeat(255)}"       => true
+  "RENAME a {"x".repeat(256)}"       => false
+  "RENAME n1:/a"                     => false
+  "RENAME a b c"                     => false
   "MACHINES"                         => true
   "MACHINES n1"                      => true
   "MACHINES n1:/a"                   => false
