@@ -42,11 +42,15 @@ fn try_drop(take state: State, take expected: Model, machine: Str) {
 const prefixes: List<Text> = ["n1:", "n10:", "n1:n2:", "n2:", "n3:", ":n1:", "n1"]
 
 // Many of these names begin with others, which tries the order of listings too.
+fn random_mount(edit rng: random.Rng, index: Int) -> Text {
+  "{prefixes[index % prefixes.size]}m{index}{if rng.below(4) == 0 { "!" } else { "" }}"
+}
+
 fn random_line(edit rng: random.Rng) -> Text {
   group = "g{rng.below(25)}"
   index = rng.below(40)
   home = "g{index % 10}"  // A mount keeps to one group, so that a LEAVE often finds it there.
-  mount = "{prefixes[index % prefixes.size]}m{index}{if rng.below(4) == 0 { "!" } else { "" }}"
+  mount = random_mount(edit rng, index)
   match rng.below(10) {
     0 | 1 => "CREATE {group}"
     2 | 3 => "FREE {group}"
@@ -116,6 +120,31 @@ test "long runs in which machines are dropped agree with the model, across snaps
   expect outcomes.size >= 4  // The DROPs free and release different amounts.
 }
 
+test "long runs in which mounts are renamed agree with the model, across snapshots" {
+  var rng = random.new(each(1..=4)), state = State {}, expected = Model.new()
+  var outcomes = Map<Text, Int>()
+  for _ in 0..10 {
+    for _ in 0..100 {
+      (from, to) = (rng.below(40), rng.below(40))
+      rename = "RENAME {random_mount(edit rng, from)} {random_mount(edit rng, to)}"
+      reply = reply_to(edit state, rename)
+      expect reply == expected.apply(rename)
+      outcomes.increment(if reply.starts_with("OK") { "OK" } else { reply })
+      for line in [random_line(edit rng), random_listing(edit rng)] {
+        expect reply_to(edit state, line) == expected.apply(line)
+      }
+    }
+
+    for line in List.filled_by(110, i => "WHO {i + 1}") {
+      expect reply_to(edit state, line) == expected.apply(line)
+    }
+
+    state = through_snapshot(state)
+  }
+
+  expect outcomes.size == 3 and outcomes.all((_, count) => count > 50)  // Each reply is common.
+}
+
 test "a snapshot keeps held numbers apart from a live group of the same name" {
   var state = State {}
   for line in [
@@ -161,7 +190,15 @@ test "a snapshot from before there were stamps gives its machines stamps that la
 // ## Memory
 
 // A way to use memory, with the lines that add its i'th part and those that take that away again.
-type Load = groups | members | slaves | groups_with_mounts | held_numbers | machines | dropped
+type Load =
+  | groups
+  | members
+  | slaves
+  | groups_with_mounts
+  | held_numbers
+  | machines
+  | dropped
+  | renamed
 
 fn Load.additions(self, i: Int) -> List<Text> {
   match self {
@@ -172,6 +209,7 @@ fn Load.additions(self, i: Int) -> List<Text> {
     :held_numbers => ["CREATE g{i}", "SLAVE g{i} m{i}", "FREE g{i}"]
     :machines => ["JOIN hub n{i}:/a", "SLAVE hub big:/{i}"]
     :dropped => ["CREATE g{i}", "JOIN g{i} n{i}:/a", "SLAVE g{i} n{i}:/b"]
+    :renamed => ["JOIN hub n{i}:/a", "SLAVE hub n{i}:/a", "RENAME n{i}:/a big:/{i}"]
   }
 }
 
@@ -183,6 +221,7 @@ fn Load.removals(self, i: Int) -> List<Text> {
     :groups_with_mounts => ["LEAVE g{i} m{i}", "UNSLAVE m{i}", "FREE g{i}"]
     :machines => ["LEAVE hub n{i}:/a", "UNSLAVE big:/{i}"]
     :dropped => ["DROP n{i} {2 * (i + 1)}"]  // Each part takes two stamps.
+    :renamed => ["RENAME big:/{i} m{i}", "LEAVE hub m{i}", "UNSLAVE m{i}"]
   }
 }
 

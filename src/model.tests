@@ -21,6 +21,7 @@ pub type Step =
   | slave(Group, Mount)
   | unslave(Mount)
   | drop(Machine, EarlyStamp)
+  | rename(Mount, Mount)
 
 pub fn Step.line(self) -> Text {
   match self {
@@ -31,6 +32,7 @@ pub fn Step.line(self) -> Text {
     :slave(group, mount) => "SLAVE {group.name} {mount.path}"
     :unslave(mount) => "UNSLAVE {mount.path}"
     :drop(machine, stamp) => "DROP {machine.name} {stamp}"
+    :rename(mount, new_name) => "RENAME {mount.path} {new_name.path}"
   }
 }
 
@@ -53,7 +55,7 @@ pub type Model {
   live: List<LiveGroup> = [],
   members: List<Member> = [],
   slaves: List<Slave> = [],
-  recorded: List<Text> = [],  // The mount of each JOIN and SLAVE that has succeeded.
+  recorded: List<Text> = [],  // The name that each successful JOIN, SLAVE and RENAME recorded.
 }
 
 pub fn Model.new() -> Model { Model {} }
@@ -144,8 +146,24 @@ pub fn Model.apply(edit self, line: Str) -> Text {
       current = @stamp_of(machine) else return "ERR no_machine"
       if stamp.to_int() == current { @drop_machine(machine) } else { "ERR stale" }
     }
+    ["RENAME", mount, new_name] => @rename(mount, new_name)
     else => @look_up(line)
   }
+}
+
+fn Model.rename(edit self, mount: Str, new_name: Str) -> Text {
+  if not @mounts().has(mount) { return "ERR no_mount" }
+  if @mounts().has(new_name) { return "ERR taken" }
+  for edit member in @members {
+    if member.mount == mount { member.mount = new_name }
+  }
+
+  for edit slave in @slaves {
+    if slave.mount == mount { slave.mount = new_name }
+  }
+
+  @recorded.push(new_name)
+  @trace_mount(new_name)
 }
 
 fn Model.drop_machine(edit self, machine: Str) -> Text {
