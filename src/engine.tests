@@ -37,6 +37,30 @@ fn try_drop(take state: State, take expected: Model, machine: Str) {
   expect model.all_queries().map(query => reply_to(edit state, query)) == expected.all_findings()
 }
 
+// The event loop measures a listing before its batch runs, and leaves room for what that may add.
+test "a listing only grows by one name, at a request that's said to add a mount" (
+  steps: List<Step>,
+) {
+  var state = State {}
+  _ = reply_to(edit state, "CREATE red")
+  _ = reply_to(edit state, "JOIN red n1")
+  for step in steps {
+    before = listing_sizes(edit state)
+    _ = reply_to(edit state, step.line())
+    growth = if protocol.parse(step.line()) is some(request) and adds_mount(request) {
+      1
+    } else {
+      0
+    }
+
+    for i, size in listing_sizes(edit state) { expect size <= before[i] + growth }
+  }
+}
+
+fn listing_sizes(edit state: State) -> List<Size> {
+  model.all_queries().map(line => reply_to(edit state, line).count("\n"))
+}
+
 // These begin the names of mounts. The last two are on no machine, and the first two sort one way
 // as machines and the other way in their mounts' names.
 const prefixes: List<Text> = ["n1:", "n10:", "n1:n2:", "n2:", "n3:", ":n1:", "n1"]

@@ -28,6 +28,7 @@ shared port Cluster = ClusterState {
   has_right_masters,
   has_right_members,
   has_right_machines,
+  has_one_name,
 }
 
 type ClusterState {
@@ -100,6 +101,12 @@ fn ClusterState.has_right_machines(self) -> Bool {
     is_traced = queries.look_up(@keeper, :trace("node-{i}:/mnt")) is not :mount(none, none)
     listed.any(machine => machine.name == "node-{i}" and machine.mount_count == 1) == is_traced
   }
+}
+
+// TRACE finds the mount that's being renamed under just one of the machines, with both its numbers.
+fn ClusterState.has_one_name(self) -> Bool {
+  found = List.filled_by(agent_count, i => queries.look_up(@keeper, :trace("node-{i}:/mnt")))
+  found.count(each => each is not :mount(none, none)) == 1 and found.has(:mount(2, 1))
 }
 
 type Agent {
@@ -182,6 +189,12 @@ fn run_dying_agent(machine: Str, group: Group) {
   }
 }
 
+// Tries to take the one mount from each machine in turn, as the other agents do.
+fn run_renaming_agent(machine: Str) {
+  var agent = connect() catch _ { reconnect() }
+  for i in 0..agent_count { _ = agent.ask("RENAME node-{i}:/mnt {machine}:/mnt") }
+}
+
 fn serve_cluster(listener: net.Conn) {
   serve(
     listener,
@@ -238,6 +251,27 @@ test "held counts are right at every step, while machines are dropped at once"
     () => Cluster.has_right_machines(),
     () => check_every_step(machine => {
       run_dying_agent(machine, sim.one_of(Group.all)) catch _ { return false }
+      true
+    }),
+  )
+}
+
+test "a mount has just one name at every step, while agents rename it at once"
+    with fake_net, Cluster = ClusterState {} {
+  for line in [
+    "CREATE red",
+    "CREATE green",
+    "JOIN green node-1:/mnt",
+    "SLAVE red node-1:/mnt",
+    "FREE red",
+  ] {
+    expect Cluster.apply(protocol.parse(line) else panic("it's a request")) is :answered(_)
+  }
+
+  always(
+    () => Cluster.has_one_name() and Cluster.has_right_machines(),
+    () => check_every_step(machine => {
+      run_renaming_agent(machine) catch _ { return false }
       true
     }),
   )

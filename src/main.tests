@@ -587,6 +587,26 @@ test "a DROP still clears a machine that a mount has been renamed off, and spare
   })
 }
 
+test "when two RENAMEs race for one mount or one name, only one of them succeeds" {
+  with_server(() => {
+    _ = send("a", "CREATE red\nJOIN red a\nJOIN red b")
+    (rival, refusal) = each(("RENAME a d", "ERR no_mount"), ("RENAME b c", "ERR taken"))
+    replies = simulate(only: [], () => tasks.map(["RENAME a c", rival], line => send(line, line)))
+    expect replies.sorted() == [refusal, "OK shared=1 master=0"]
+    expect send("a", "WHO 1") == "OK live group=red members=2 slaves=0"
+  })
+}
+
+test "a DROP that races a RENAME onto its machine never removes the renamed mount" {
+  with_server(() => {
+    _ = send("a", "CREATE red\nJOIN red n1:/a\nJOIN red plain")
+    lines = ["DROP n1 {stamp_of("a", "n1")}", "RENAME plain n1:/b"]
+    replies = simulate(only: [], () => tasks.map(lines, line => send(line, line)))
+    expect replies[0] == "ERR stale" or replies[0] == "OK mounts=1 freed=0 released=0"
+    expect replies[1] == "OK shared=1 master=0" and send("a", "TRACE n1:/b") == replies[1]
+  })
+}
+
 // ## Starting
 
 test "with DATA_THERE=1, a missing data folder doesn't restart the numbers from 1" {
@@ -696,6 +716,15 @@ test "whatever fails, a DROP or a new stamp happens whole or not at all" {
     () => check_whole_or_nothing(
       [:create(:red), :create(:green), :join(:red, :m1), :join(:green, :m2), :slave(:green, :m3)],
       each(Step.drop(:n1, 2), Step.join(:red, :m1)),
+    )
+  )
+}
+
+test "whatever fails, a RENAME happens whole or not at all" {
+  with_server(
+    () => check_whole_or_nothing(
+      [:create(:red), :create(:green), :join(:green, :m1), :slave(:red, :m1), :free(:red)],
+      :rename(:m1, :m3),
     )
   )
 }
