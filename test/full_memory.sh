@@ -59,6 +59,7 @@ for ((i = 1; ; i++)); do
 CREATE before-$i
 JOIN spare new-$i
 SLAVE spare new-$i
+RENAME mount-$i renamed-$i
 LEAVE group-$i mount-$i
 FREE group-$i
 UNSLAVE mount-$i
@@ -67,14 +68,14 @@ MOUNTS node-$i node-$i:/a
 DROP node-$i ${stamps[i]}
 CREATE after-$i
 END
-  mapfile -t -n 10 replies <&3
-  if [ "${replies[0]}" = "ERR unavailable" ] && [ "${replies[9]}" = "ERR unavailable" ]; then
+  mapfile -t -n 11 replies <&3
+  if [ "${replies[0]}" = "ERR unavailable" ] && [ "${replies[10]}" = "ERR unavailable" ]; then
     break
   fi
 done
 
-found=$(printf '%s; ' "${replies[@]:1:8}")
-expected="ERR unavailable; ERR unavailable; OK 0; OK $i 1; OK $i 0; OK free; "
+found=$(printf '%s; ' "${replies[@]:1:9}")
+expected="ERR unavailable; ERR unavailable; ERR unavailable; OK 0; OK $i 1; OK $i 0; OK free; "
 expected+="OK mounts=1 stamp=${stamps[i]} listed=0; OK mounts=1 freed=0 released=0; "
 [ "$found" = "$expected" ] || { echo "expected $expected but got $found"; exit 1; }
 
