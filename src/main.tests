@@ -644,6 +644,27 @@ test "data from before there were stamps opens, with its mounts on their machine
   })
 }
 
+// The last build that had no RENAME saved these, after CREATE web, CREATE old, JOIN web srv,
+// JOIN web n1:/a twice, SLAVE old n2:/d and FREE old.
+const spare_before_rename: [u8] = embed "old_data/before_rename/state_machine.0"
+const snapshot_before_rename: [u8] = embed "old_data/before_rename/state_machine.1"
+
+test "data from before RENAME opens with its stamps, and its mounts can be renamed" {
+  files: [(Str, [u8])] = [
+    ("data/state_machine.0", spare_before_rename),
+    ("data/state_machine.1", snapshot_before_rename),
+  ]
+  scenarios.run(main, settings: ["--listen", "127.0.0.1:8090"], files: files, () => {
+    expect stamp_of("a", "n1") == 2 and stamp_of("a", "n2") == 3
+    expect send("a", "RENAME srv n1:/srv") == "OK shared=1 master=0"
+    expect send("a", "RENAME n2:/d n2:/e") == "OK shared=0 master=2"
+
+    restart(each(Stop.shutdown, Stop.crash))
+    expect send("b", "WHO 2") == "OK held group=old members=0 slaves=1\nslave n2:/e"
+    expect send("b", "DROP n1 2") == "ERR stale"
+  })
+}
+
 test "a second server can't issue numbers from the same data" {
   with_server(() => {
     expect send("a", "CREATE red") == "OK 1"
