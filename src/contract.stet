@@ -3,8 +3,8 @@
 // the counts or indexes.
 import ./engine { Answer, Command }
 import ./keeper { Keeper, Refusal }
-import ./links { links_to }
-import ./machines { keeps_stamps, restamps }
+import ./links { is_renamed, links_to }
+import ./machines { keeps_stamps, restamps, restamps_after_removal }
 import ./terms { MachineName, Name, Number, machine_of, same_except }
 
 // README.md's limit. It's written out again so that a slip in the code's constant is caught.
@@ -108,21 +108,10 @@ pub spec fn is_right_change(before: Keeper, command: Command, after: Keeper) -> 
         }
     }
     :rename(mount, new_name) => {
-      moves_link(before.members.numbers, mount, new_name, after.members.numbers)
-        and moves_link(before.slaves.numbers, mount, new_name, after.slaves.numbers)
+      is_renamed(before.members.numbers, mount, new_name, after.members.numbers)
+        and is_renamed(before.slaves.numbers, mount, new_name, after.slaves.numbers)
         and identical(after.groups, before.groups)
     }
-  }
-}
-
-spec fn moves_link(
-  before: Map<Name, Number>,
-  mount: Name,
-  new_name: Name,
-  after: Map<Name, Number>,
-) -> Bool {
-  after.get(new_name) == before.get(mount) and not after.has(mount) and every other: Name {
-    other == mount or other == new_name or after.get(other) == before.get(other)
   }
 }
 
@@ -151,19 +140,7 @@ pub spec fn has_all_members(keeper: Keeper, machine: MachineName, number: Number
 pub spec fn has_right_stamps(before: Keeper, command: Command, after: Keeper) -> Bool {
   match command {
     :join(_, mount) | :slave(_, mount) => restamps(before.machines, mount, after.machines)
-    :rename(mount, new_name) => {
-      after.machines.last_stamp
-          == before.machines.last_stamp + (if machine_of(new_name) is none { 0 } else { 1 })
-        and every machine: MachineName {
-          if machine_of(new_name) == machine {
-            after.machines.stamp_of(machine) == after.machines.last_stamp
-          } else if machine_of(mount) == machine and not after.has_machine(machine) {
-            after.machines.stamp_of(machine) is none
-          } else {
-            after.machines.stamp_of(machine) == before.machines.stamp_of(machine)
-          }
-        }
-    }
+    :rename(_, new_name) => restamps_after_removal(before.machines, new_name, after.machines)
     :create(_) | :free(_) | :leave(_, _) | :unslave(_) | :drop(_, _) => {
       keeps_stamps(before.machines, after.machines)
     }

@@ -119,20 +119,49 @@ pub fn execute(edit keeper: Keeper, command: Command) -> Answer fails Refusal {
   }
 
   // **Tracing.** Until its own UNSLAVE, or its machine's DROP, a slave leads to the same number and
-  // the same group's name.
+  // the same group's name. After a RENAME, its new name does.
   claim every mount, master in old keeper.slaves.numbers {
+    name = if succeeds and command is :rename(renamed, new_name) and renamed == mount {
+      new_name
+    } else {
+      mount
+    }
+
     command == :unslave(mount)
       or (command is :drop(machine, _) and machine_of(mount) == machine)
-      or (keeper.slaves.numbers.get(mount) == master
+      or (keeper.slaves.numbers.get(name) == master
         and keeper.owners.get(master) == (old keeper.owners).get(master))
+  }
+
+  // **Harmless renaming.** A RENAME changes no count, and takes or releases no number. The mount
+  // had just one of its two names before, and has just one after.
+  claim if command is :rename(_, _) {
+    identical(keeper.owners, old keeper.owners) and every number: Number {
+      links_to(keeper.members.numbers, number) == links_to(old keeper.members.numbers, number)
+        and links_to(keeper.slaves.numbers, number) == links_to(old keeper.slaves.numbers, number)
+    }
+  }
+
+  claim if succeeds and command is :rename(mount, new_name) {
+    (old keeper).has_mount(mount) != (old keeper).has_mount(new_name)
+      and keeper.has_mount(mount) != keeper.has_mount(new_name)
   }
 
   // **No late DROPs.** Recording a mount outdates its machine's stamp, as does the machine's end.
   // An outdated stamp stays so, and a DROP that gives one changes nothing.
-  claim if succeeds and command is :join(_, mount) | :slave(_, mount) {
+  claim if succeeds and command is :join(_, mount) | :slave(_, mount) | :rename(_, mount) {
     machine_of(mount) is none
       or (machine_of(mount) is some(machine)
         and keeper.machines.stamp_of(machine) != (old keeper.machines).stamp_of(machine))
+  }
+
+  // Whatever the command, a machine that gains a mount doesn't keep its stamp.
+  claim every mount: Name {
+    if keeper.has_mount(mount)
+        and not (old keeper).has_mount(mount)
+        and machine_of(mount) is some(machine) {
+      keeper.machines.stamp_of(machine) != (old keeper.machines).stamp_of(machine)
+    }
   }
 
   claim every machine: MachineName {

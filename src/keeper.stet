@@ -1,6 +1,6 @@
 // The groups and their numbers, and the rules for changing them. Nothing here waits or uses a port.
-import ./links { Links, links_to }
-import ./machines { Machines, StampCount, keeps_stamps, restamps }
+import ./links { Links, is_renamed, links_to }
+import ./machines { Machines, StampCount, keeps_stamps, restamps, restamps_after_removal }
 import ./peak { Peak }
 import ./pool { Pool }
 import ./terms { MachineName, Name, Number, Stamp, machine_of, max_mounts_per_number, same_except }
@@ -69,7 +69,7 @@ pub spec fn Keeper.is_held(self, number: Number) -> Bool {
 
 pub spec fn Keeper.is_in_use(self, number: Number) -> Bool { @is_live(number) or @is_held(number) }
 
-pub fn Keeper.has_mount(self, mount: Name) -> Bool {
+pub spec fn Keeper.has_mount(self, mount: Name) -> Bool {
   @members.numbers.has(mount) or @slaves.numbers.has(mount)
 }
 
@@ -292,13 +292,30 @@ spec fn can_link(links: Links, mount: Name, number: Number) -> Bool {
 
 // Gives a mount a new name, with the same group and the same master.
 pub fn Keeper.rename(edit self, mount: Name, new_name: Name) fails Refusal {
-  if not @has_mount(mount) { fail Refusal.no_mount }
-  if @has_mount(new_name) { fail Refusal.taken }
+  claim succeeds == ((old self).has_mount(mount) and not (old self).has_mount(new_name))
+  claim if fails { identical(self, old self) }
+  claim if succeeds {
+    is_renamed(old @members.numbers, mount, new_name, @members.numbers)
+      and is_renamed(old @slaves.numbers, mount, new_name, @slaves.numbers)
+  }
+
+  claim if succeeds { restamps_after_removal(old @machines, new_name, @machines) }
+  claim identical(@groups, old @groups) and identical(@owners, old @owners)
+  claim every number: Number {
+    links_to(@members.numbers, number) == links_to(old @members.numbers, number)
+      and links_to(@slaves.numbers, number) == links_to(old @slaves.numbers, number)
+  }
+
+  if not @members.numbers.has(mount) and not @slaves.numbers.has(mount) { fail Refusal.no_mount }
+  if @members.numbers.has(new_name) or @slaves.numbers.has(new_name) { fail Refusal.taken }
 
   @members.rename(mount, new_name)
   @slaves.rename(mount, new_name)
   @machines.remove(mount)
   @machines.record(new_name)  // The new stamp keeps a late DROP from removing the mount.
+  prove every number: Number { @is_held(number) == (old self).is_held(number) } by {
+    prove @slaves.count(number) == (old @slaves).count(number)
+  }
 }
 
 // ## Machines
@@ -452,7 +469,20 @@ pub proof fn index_has_right_count(keeper: Keeper, machine: MachineName) {
   index_has_right_mounts(keeper, machine)
   mounts = keeper.mounts_on(machine)
   prove every mount: Name { mounts.has(mount) == keeper.machines.lists(machine, mount) }
-  prove mounts.all_distinct(mount => mount)
+  prove mounts.all_distinct(mount => mount) by {
+    members = keeper.members.numbers.entry_list().map(entry => entry.key)
+    slaves = keeper.slaves.numbers.entry_list().map(entry => entry.key)
+    prove members.all_distinct(mount => mount)
+    prove slaves.all_distinct(mount => mount)
+    first = members.filter(mount => machine_of(mount) == machine)
+    rest =
+      slaves.filter(mount => machine_of(mount) == machine and not keeper.members.numbers.has(mount))
+    prove first.all_distinct(mount => mount)
+    prove rest.all_distinct(mount => mount)
+    prove every mount in first { keeper.members.numbers.has(mount) }
+    prove every mount in rest { not keeper.members.numbers.has(mount) }
+  }
+
   if keeper.machines.by_name.get(machine) is some(found) {
     found.mounts.size_counts_entries()
     found.mounts.is_ascending_when_valid()

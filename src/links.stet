@@ -24,6 +24,25 @@ pub spec fn links_to(numbers: Map<Name, Number>, number: Number) -> Int {
   numbers.values().count(each => each == number)
 }
 
+// True if the new name has whatever link the mount had, and no other name's link has changed.
+pub spec fn is_renamed(
+  before: Map<Name, Number>,
+  mount: Name,
+  new_name: Name,
+  after: Map<Name, Number>,
+) -> Bool {
+  every each: Name {
+    after.get(each)
+      == if each == mount {
+        none
+      } else if each == new_name {
+        before.get(mount)
+      } else {
+        before.get(each)
+      }
+  }
+}
+
 spec fn indexed_count(mounts: Map<Number, Mounts>, number: Number) -> Int {
   mounts.get(number)?.names.size else 0
 }
@@ -74,6 +93,8 @@ pub fn Links.remove(edit self, mount: Name) {
 // Moves a mount's link, if it has one, to its new name.
 pub fn Links.rename(edit self, mount: Name, new_name: Name) {
   require not @numbers.has(new_name)
+  claim is_renamed(old @numbers, mount, new_name, @numbers)
+  claim every number: Number { links_to(@numbers, number) == links_to(old @numbers, number) }
 
   number = @numbers.get(mount) else return
   @remove(mount)

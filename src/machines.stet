@@ -57,6 +57,18 @@ pub spec fn restamps(before: Machines, mount: Name, after: Machines) -> Bool {
     }
 }
 
+// Like `restamps`, but another machine may have gone.
+pub spec fn restamps_after_removal(before: Machines, mount: Name, after: Machines) -> Bool {
+  after.last_stamp == before.last_stamp + (if machine_of(mount) is none { 0 } else { 1 })
+    and every name: MachineName {
+      if machine_of(mount) == name {
+        after.stamp_of(name) == after.last_stamp
+      } else {
+        after.stamp_of(name) is none or after.stamp_of(name) == before.stamp_of(name)
+      }
+    }
+}
+
 // True if each machine that's left has the stamp that it had.
 pub spec fn keeps_stamps(before: Machines, after: Machines) -> Bool {
   after.last_stamp == before.last_stamp and every name: MachineName {
