@@ -31,6 +31,7 @@ A request is one line of words. You choose the names of groups and mounts, which
 | `LEAVE group mount` | Takes a member out | how many are left | `no_group`, `not_member` |
 | `SLAVE group mount` | Makes the mount a slave of the group | the master's number | `no_group`, `other_master NUMBER`, `full` |
 | `UNSLAVE mount` | Forgets a slave | the number that it named, and how many slaves still do | `not_slave` |
+| `RENAME mount new` | Gives a member or a slave a new name | `shared=NUMBER master=NUMBER`, as `TRACE new` would | `no_mount`, `taken` |
 | `FREE group` | Ends a group that has no members | its number, and how many slaves still hold that | `no_group`, or `has_members N` and N lines of `member MOUNT` |
 | `WHO number` | Says what names a number | `free`, or else `live` or `held` and `group=G members=M slaves=N`, with N lines of `slave MOUNT` | |
 | `TRACE mount` | Says what a mount names | `shared=NUMBER master=NUMBER`, with 0 for none | |
@@ -40,12 +41,14 @@ A request is one line of words. You choose the names of groups and mounts, which
 
 In `WHO`, `held` means that the group was freed and the slaves that follow are what keeps its number. A slave that's also a member of a group has `group=G` after its name. `full` means that the group has 100,000 members, or 100,000 slaves.
 
+After a `RENAME`, the mount is a member of the same group and a slave of the same number, whether that's live or held, and its old name can be used again. The new name may be on any machine or on none, and the group may be full. `no_mount` means that the mount is neither a member nor a slave. Otherwise, `taken` means that the new name is one already, as when you rename a mount to itself. The new name's machine gets a new stamp, even if the mount was on it already. A machine that only loses the mount keeps its stamp.
+
 A machine exists while any mount of it is a member or a slave, and a mount that's both counts once. `MACHINES` and `MOUNTS` list the first 1,000 names at most, sorted byte by byte. To go on, give the last one as `after`, and they list only names that sort after it. TOTAL always counts everything. A machine's name with a colon in it is `ERR syntax`.
 
 Any request may also get one of these:
 - `ERR syntax`: the line isn't a request. The connection is closed, and no later line is run.
 - `ERR unavailable`: the disk or memory is full or failing, and nothing was done.
-- `ERR in_doubt`: it may or may not have been done, as when there's no reply at all. Send it again: a repeated `CREATE` gives the group's number in `exists`, and a repeated `JOIN` or `SLAVE` changes only its machine's stamp. A `DROP` that was done gets `no_machine` or `stale` the next time. But a repeated `FREE` can end a new, empty group that has been given the same name meanwhile.
+- `ERR in_doubt`: it may or may not have been done, as when there's no reply at all. Send it again: a repeated `CREATE` gives the group's number in `exists`, and a repeated `JOIN` or `SLAVE` changes only its machine's stamp. A `DROP` that was done gets `no_machine` or `stale` the next time. But a repeated `FREE` can end a new, empty group that has been given the same name meanwhile. A `RENAME` that was done gets `no_mount` the next time, and `TRACE` of the new name confirms it. So don't use the old name again until you know: a repeated `RENAME` would find the mount that has it now, and get `taken`, or rename that mount if the new name is no longer in use.
 
 You may send requests without waiting, and the replies come in order. Each succeeds or fails by itself, so wait for a `SLAVE`'s `OK` before you send the `FREE` that relies on it.
 
@@ -56,7 +59,7 @@ When a machine dies or reboots, its slaves go on holding numbers, and its member
 2. Only then decide that its mounts are gone, by checking the machine itself.
 3. Send `DROP` with that stamp.
 
-**Read the stamp before you decide.** It changes whenever a `JOIN` or `SLAVE` of one of the machine's mounts succeeds, even a repeated one, and it never comes back. So if the machine's agent records anything after step 1, the `DROP` gets `ERR stale` and removes nothing. Then start again from step 1, and don't just resend it with the new stamp: a stamp that's read after you've decided doesn't protect a machine that came back in between.
+**Read the stamp before you decide.** It changes whenever a `JOIN` or `SLAVE` of one of the machine's mounts succeeds, even a repeated one, or a `RENAME` to a name that's on the machine, and it never comes back. So if the machine's agent records anything after step 1, the `DROP` gets `ERR stale` and removes nothing. Then start again from step 1, and don't just resend it with the new stamp: a stamp that's read after you've decided doesn't protect a machine that came back in between.
 
     MACHINES                   OK machines=2 listed=2
                                machine node1 mounts=2
@@ -75,12 +78,13 @@ These hold for any number of groups and mounts, whatever commands or snapshot le
 - No two live groups share a number, and a group keeps its number until it's freed.
 - A new group gets the smallest number that's neither live nor held, and so never one that a slave names.
 - A number is held exactly while a slave names it. Its held count is the number of those slaves, and that's the count that `FREE` and `UNSLAVE` answer with.
-- A held number keeps the name of the group that it was issued to. Until its own `UNSLAVE`, or its machine's `DROP`, a slave leads to the same number and name.
+- A held number keeps the name of the group that it was issued to. Until its own `UNSLAVE`, or its machine's `DROP`, a slave leads to the same number and name, even if it's renamed.
 - `FREE` frees a live group exactly if it has no members, and the refusal lists exactly those members.
 - Each command succeeds just when it should, and answers with the numbers in the table above. Otherwise it gives the right refusal, with the right number in `exists`, `other_group` or `other_master`. src/contract.stet spells these out.
 - A refused command changes nothing, and one that succeeds changes no other group's number and no other mount's group or master, apart from what a `DROP` removes.
+- `RENAME` gives the new name just the group and master that the old one had, and leaves the old one unknown. It changes no group's number, no count of members or slaves, and no other mount.
 - `DROP` succeeds just when it has the machine's stamp. It removes all of that machine's mounts and changes no others, frees just the groups that lose their last member, and counts all that correctly.
-- A machine's stamp changes just when a `JOIN` or `SLAVE` of one of its mounts succeeds. It never comes back, even after the machine has had no mounts, so a `DROP` with an earlier stamp changes nothing.
+- A machine's stamp changes just when a `JOIN` or `SLAVE` of one of its mounts succeeds, or a `RENAME` to a name that's on it. So no command gives a machine a mount and leaves its stamp as it was. A stamp never comes back, even after the machine has had no mounts, so a `DROP` with an earlier stamp changes nothing.
 - `WHO` finds the right group, its count of members, and just the slaves that name the number, each with its own group. `TRACE` finds the mount's group and master.
 - `MACHINES` and `MOUNTS` find exactly the machines and mounts that `TRACE` does, with the right totals, numbers and stamp. Each lists the first 1,000 after the name that it's given, in order.
 - The rows of a snapshot never contradict each other. Restoring them in order gives the same groups, numbers, held names, members, slaves and stamps.
@@ -93,10 +97,10 @@ The proofs about requests begin at a parsed command or query, and end at an answ
 
 ## What's only tested
 - That each line runs the right command, and that the reply is worded and sorted correctly. These are compared with a plain model, on up to 25 groups and 80 mounts.
-- That a snapshot's rows reach the disk and come back, and that confirmed commands survive shutdowns, crashes, power failures and disk faults, and that a `DROP` is then whole or not done. Also that data from before `DROP` opens, with stamps that last, that `DATA_THERE=1` refuses a missing folder, and that two servers can't share one.
-- Agents that send every kind of command at once, across a restart. Two tests check the held counts at every step, and another that some one order of the requests explains all the replies.
+- That a snapshot's rows reach the disk and come back, and that confirmed commands survive shutdowns, crashes, power failures and disk faults, and that a `DROP` or a `RENAME` is then whole or not done. Also that data from before `DROP` or `RENAME` opens, with stamps that last, that `DATA_THERE=1` refuses a missing folder, and that two servers can't share one.
+- Agents that send every kind of command at once, across a restart. Three tests check the held counts at every step, and one of those that a mount which is being renamed has just one name. Another checks that some one order of the requests explains all the replies.
 - The rest of the event loop: the order of replies, the longest line, slow readers, how much is listed at once, both timeouts, and shutting down.
 - That groups, mounts and machines give their memory back when they're removed.
-- The limits, on the built program: the largest group, a `DROP` of 200,000 mounts, 10,000 connections, listings that wait while other requests go on, and which requests work when memory is short.
+- The limits, on the built program: the largest group, renaming all of its mounts, a `DROP` of 200,000 mounts, 10,000 connections, listings that wait while other requests go on, and which requests work when memory is short.
 
 That `MOUNTS` and `DROP` take no longer in a large cluster was only measured by hand: among a million mounts, a machine of 1,000 took 1 ms to list and 2 ms to drop.
