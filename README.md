@@ -74,23 +74,27 @@ When a machine dies or reboots, its slaves go on holding numbers, and its member
 `DROP` takes each mount out of its group, and forgets each as a slave, all in one step. A group that loses its last member is freed, and its number stays held if another slave names it. A group that was empty already stays live. The reply says that M mounts were removed, F groups were freed, and R numbers that were live or held are now neither. It works when memory is short, and never waits for a slow reader.
 
 ## What's proved
-These hold for any number of groups and mounts, whatever commands or snapshot led to the state.
+These hold for any number of groups and mounts, after any requests. A command is a request that can change something.
 - No two live groups share a number, and a group keeps its number until it's freed.
 - A new group gets the smallest number that's neither live nor held, and so never one that a slave names.
 - A number is held exactly while a slave names it. Its held count is the number of those slaves, and that's the count that `FREE` and `UNSLAVE` answer with.
-- A held number keeps the name of the group that it was issued to. Until its own `UNSLAVE`, or its machine's `DROP`, a slave leads to the same number and name, even if it's renamed.
+- A held number keeps the name of the group that it was issued to. A slave keeps its master's number, even if it's renamed, until its own `UNSLAVE` or its machine's `DROP`.
 - `FREE` frees a live group exactly if it has no members, and the refusal lists exactly those members.
-- Each command succeeds just when it should, and answers with the numbers in the table above. Otherwise it gives the right refusal, with the right number in `exists`, `other_group` or `other_master`. src/contract.stet spells these out.
-- A refused command changes nothing, and one that succeeds changes no other group's number and no other mount's group or master, apart from what a `DROP` removes.
+- Each command that's run gets the `OK` or the refusal that the table above gives it, with the right numbers. src/contract.stet spells out when it gets which.
+- A command that gets one of the table's refusals changes nothing. One that succeeds changes no other group's number and no other mount's group or master, apart from what a `DROP` removes.
 - `RENAME` gives the new name just the group and master that the old one had, and leaves the old one unknown. It changes no group's number, no count of members or slaves, and no other mount.
 - `DROP` succeeds just when it has the machine's stamp. It removes all of that machine's mounts and changes no others, frees just the groups that lose their last member, and counts all that correctly.
-- A machine's stamp changes just when a `JOIN` or `SLAVE` of one of its mounts succeeds, or a `RENAME` to a name that's on it. So no command gives a machine a mount and leaves its stamp as it was. A stamp never comes back, even after the machine has had no mounts, so a `DROP` with an earlier stamp changes nothing.
+- A machine's stamp changes just when a `JOIN` or `SLAVE` of one of its mounts succeeds, or a `RENAME` to a name that's on it. So no command gives a machine a mount and leaves its stamp as it was.
+- A stamp never comes back, even after the machine has had no mounts, so a `DROP` with an earlier stamp changes nothing.
 - `WHO` finds the right group, its count of members, and just the slaves that name the number, each with its own group. `TRACE` finds the mount's group and master.
 - `MACHINES` and `MOUNTS` find exactly the machines and mounts that `TRACE` does, with the right totals, numbers and stamp. Each lists the first 1,000 after the name that it's given, in order.
-- The rows of a snapshot never contradict each other. Restoring them in order gives the same groups, numbers, held names, members, slaves and stamps.
+- A snapshot, which is the saved copy of the state, never contradicts itself. Restoring its rows in order gives the same groups, numbers, held names, members, slaves and stamps.
 - Parsing a line, running it and wording its reply never panic, unless memory or the numbers run out.
 
-The proofs about requests begin at a parsed command or query, and end at an answer that isn't worded yet. They don't cover the event loop, even for panics. The proof about snapshots is about their rows, and not the file that holds them.
+The proofs leave out three things:
+- **Restarts.** The rules hold across one only if what was saved comes back whole. Writing a snapshot's rows out and reading them back isn't proved. If the log has been cut short, numbers and stamps can be issued again.
+- **Short memory and a failing disk.** A command may then get `ERR unavailable` or `ERR in_doubt` in place of its answer. It isn't proved that `unavailable` means that nothing was done.
+- **The connection.** It isn't proved that a line is read as the right request, that its answer is worded correctly, or that a reply is ever sent. The code that serves connections isn't proved free of panics, or to stay within the memory limit.
 
 ## What's checked at run time
 - Each row of a snapshot is checked as it loads, and one that contradicts the earlier rows stops the server, by a panic with exit code 101. That's tested on the built program, with eleven kinds of contradiction.
