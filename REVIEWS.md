@@ -34,3 +34,37 @@ Each was tried, and could hurt a user.
 - 16 agents that made 1.4 million `RENAME`s at once, across 30 kills and clean stops. Each mount always had one name, and no confirmed `RENAME` was lost.
 - Full memory, at limits of 90 to 512 MB: the longest listings, restarts, and a `DROP` of 524,289 mounts. The longest listing took a 256 MB server past its limit, as README.md warns, but not one of 512 MB. Also filling and nearly emptying a server 25 times.
 - A file size limit in place of a full disk, a limit of 64 open files, a second server through a link to the data, a small snapshot cut at every byte, and data from the builds before `DROP` and before `RENAME`.
+
+## 2027-01-07, of 57b24ba (the same code, looking where the first review didn't)
+Two more bugs were found, and each was seen on the built program. The three above still stand, since the code hasn't changed.
+
+### Bugs, worst first
+**1. A request from a connection that closed minutes ago still runs, so a number that a slave names is issued again.**
+- Input: make the group and the three slow readers of the first review's bug 1. Then:
+  1. Send `CREATE web`, a `JOIN web` for each of `n2:/0` to `n2:/100`, and `SLAVE web n2:/a`.
+  2. On a new connection, send `MOUNTS n2` and `UNSLAVE n2:/a` together. There's no reply in 5 s, so close it.
+  3. On another connection, send it again, as README.md says to: `UNSLAVE n2:/a` gets `OK 2 0`.
+  4. Use the mount again: `CREATE logs` gets `OK 3`, `SLAVE logs n2:/a` gets `OK 3`, and `FREE logs` gets `OK 3 1`. Two minutes later, `WHO 3` still says `held`.
+  5. Let the slow readers finish. Send `TRACE n2:/a` and `CREATE new`.
+- Right answer: `OK shared=0 master=3` and `OK 4`. The `SLAVE` was confirmed, and nobody asked to undo it afterward. README.md says that a request with no reply "may or may not have been done", and not that it may still be done after its repeat was answered. SPEC.md reuses a number only when no slave names it.
+- What it did: `OK shared=0 master=0` and `OK 3`, with nothing logged. The `UNSLAVE` of step 2 took effect two minutes after its connection had closed. It did so after a reset too. Without the slow readers, both answers were right.
+
+**2. A full server still refuses to grow after nearly half of its groups are freed, until it's restarted.**
+- Input: `STET_MEMORY=512M`. Send `CREATE g1`, `CREATE g2` and so on until they keep getting `ERR unavailable`, which was after 2,654,209. `FREE` the odd ones from `g1` to `g2399999`, which is 45% of them, and each gets `OK`. Send `CREATE new` and `JOIN g2 n1:/a`.
+- Right answer: `OK 1` and `OK 2`. NOTES.md says "Removing groups and mounts makes room, with no restart."
+- What it did: both got `ERR unavailable`, and still did after two idle minutes. Resident memory had risen from 352 to 361 MB. After a restart with the same limit it was 218 MB, and 1,200,000 more groups fitted.
+- `DROP` shows it too. With 524,289 groups, each with one mount that's its member and its slave, on 100 machines, `CREATE` was still refused after 17 machines were dropped, and worked after 18. All these names were short: with group names of 36 characters, freeing 5% was enough.
+
+### Gaps for the owner to decide
+Each was tried, and could hurt a user.
+- **Should a listing wait when it would fit?** Beside just two slow readers of the longest listing (105 MB in all), a `WHO` of 60,000 short names had no reply in 60 s. It's under 1 MB, and NOTES.md's limit is 128 MB. A `MOUNTS` of 101 mounts then waited behind it. Clients that don't read have the same effect: after 300 asked for a listing of under 2 MB, another client's `MOUNTS` had no reply in 200 s.
+- **Should README.md say to compare the stamps of a listing's pages?** With `n1:/0001` to `n1:/1500`, a `RENAME n1:/1500 n1:/0000` between the two pages of `MOUNTS n1` left that mount on neither page, under either name. Both pages said `mounts=1500`, but their stamps differed.
+
+### What else was tried, and held
+- 325 runs of six agents, while the server's reads, writes, syncs and truncations were made to fail or to kill it, and then a restart. None of 10 million `OK`s was lost, and none of 2.7 million commands that got `ERR unavailable` had been done. When its log couldn't be read either, the server exited with 1, and the next start was whole.
+- Each data file removed, emptied, zeroed, swapped with the other, or replaced by a link, after a crash and after a clean stop. The server either refused to start or had lost nothing. An older copy of the data opens as it was then, with no warning.
+- SIGTERM while 20 agents sent without waiting: every command that was done got its reply.
+- Full memory: six rounds of filling with names of other lengths, removals beside an unread longest listing, and restarts from a snapshot larger than the state.
+- 10 million mounts, in 3 GB: the longest pause was 1.3 s, a shutdown took 9 s, and a start 18 s. With `STET_MEMORY=512M`, that data still loaded, into 3 GB, with a warning.
+- Paging through a million machines, 5,000 listings at once, and 9,000 connections left open after a listing.
+- The 10-minute timeout in real time, readers of 5 to 64 KB a second, and odd values of `--listen`, `--data` and `DATA_THERE`.
