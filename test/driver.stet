@@ -1,8 +1,11 @@
 // Starts the built server and talks to it, for the scripts in this folder.
 import exec
+import io
 import net
+import settings
 import streams
 
+pub const max_connections = 10_000
 pub const max_mounts = 100_000
 pub const max_name_size = 255
 
@@ -20,6 +23,12 @@ pub fn Client.expect_line(edit self, expected: Str) {
   if line != expected { panic("expected {expected}, but got {line}") }
 }
 
+pub fn Client.expect_end(edit self) {
+  if @socket.next_line(edit @lines) {
+    panic("expected no more, but got {@lines.line().utf8_lossy()}")
+  }
+}
+
 pub fn Client.ask(edit self, request: Str, expected: Str) {
   @socket.add("{request}\n")
   @expect_line(expected)
@@ -31,6 +40,37 @@ pub fn Client.stamp_of(edit self, machine: Str, mount_count: Int) -> Text {
   line = @read_line()
   line.strip_prefix("OK mounts={mount_count} stamp=")?.strip_suffix(" listed=0")
     else panic("expected {mount_count} mounts, but got {line}")
+}
+
+// The names sort in the order of their indexes.
+pub fn long_name(index: Int) -> Text { index.zero_pad(max_name_size) }
+
+// Makes as many mounts as the limits allow both members and slaves of the group with number 1.
+pub fn fill_group(port: net.Port, group: Str) {
+  var agent = connect(port)
+  for command in ["JOIN", "SLAVE"] {
+    for first in 0..max_mounts by 1_000 {
+      agent.socket.add(
+        List.filled_by(1_000, i => "{command} {group} {long_name(first + i)}\n").join("")
+      )
+      for _ in 0..1_000 { agent.expect_line("OK 1") }
+    }
+
+    agent.ask("{command} {group} one-too-many", "ERR full")
+    agent.ask("{command} {group} {long_name(0)}", "OK 1")
+  }
+}
+
+// Returns true, and marks the script as skipped, if this machine can't open that many connections.
+pub fn skip_without_enough_files() -> Bool {
+  limit = exec.output(exec.any_program("sh", ["-c", "ulimit -Hn"])).trim()
+  if limit == "unlimited" or (limit.to_int() is some(files) and files >= max_connections + 100) {
+    return false
+  }
+
+  skip_file = settings.text("SKIP_FILE") else panic("SKIP_FILE isn't set")
+  io.save("{skip_file}", "this machine doesn't allow enough open files")
+  true
 }
 
 pub fn start_server(port: net.Port, memory_limit: Literal = "4G") -> exec.Child {

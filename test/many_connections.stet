@@ -1,13 +1,11 @@
 // Opens as many connections as the built server serves at once, and then one more. This runs in an
 // empty folder, with the program's path in PROGRAM and a free port in PORT.
 import exec
-import io
 import net
 import settings
 import streams
 import tasks
-
-const max_connections = 10_000
+import ./driver { max_connections, skip_without_enough_files }
 
 fn has_reply(socket: net.Conn, timeout: Duration) -> Bool {
   var lines = streams.LineReader.new(1_024)
@@ -21,17 +19,8 @@ fn connect_and_ask(port: net.Port) -> net.Conn {
   socket
 }
 
-fn has_enough_files() -> Bool {
-  limit = exec.output(exec.any_program("sh", ["-c", "ulimit -Hn"])).trim()
-  limit == "unlimited" or (limit.to_int() is some(files) and files >= max_connections + 100)
-}
-
 fn main() {
-  if not has_enough_files() {
-    skip_file = settings.text("SKIP_FILE") else panic("SKIP_FILE isn't set")
-    io.save("{skip_file}", "this machine doesn't allow enough open files")
-    return
-  }
+  if skip_without_enough_files() { return }
 
   port = settings.port("PORT") else panic("PORT isn't set")
   program = Env.get("PROGRAM") else panic("PROGRAM isn't set")

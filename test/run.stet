@@ -6,12 +6,11 @@ import io
 import net
 import settings
 import tasks
-import ./driver { Client, connect, max_mounts, max_name_size, start_server, stop_server }
+import ./driver {
+  Client, connect, fill_group, long_name, max_mounts, max_name_size, start_server, stop_server,
+}
 
 const agent_count = 200
-
-// The names sort in the order of their indexes.
-fn long_name(index: Int) -> Text { index.zero_pad(max_name_size) }
 
 fn check_many_agents(port: net.Port) {
   replies = tasks.map_index(agent_count, i => {
@@ -22,22 +21,6 @@ fn check_many_agents(port: net.Port) {
 
   if replies.sorted() != List.filled_by(agent_count, i => "OK {i + 2}").sorted() {
     panic("the agents didn't each get a number of their own")
-  }
-}
-
-// Makes as many mounts as the limits allow both members and slaves of the group with number 1.
-fn fill_group(port: net.Port, group: Str) {
-  var agent = connect(port)
-  for command in ["JOIN", "SLAVE"] {
-    for first in 0..max_mounts by 1_000 {
-      agent.socket.add(
-        List.filled_by(1_000, i => "{command} {group} {long_name(first + i)}\n").join("")
-      )
-      for _ in 0..1_000 { agent.expect_line("OK 1") }
-    }
-
-    agent.ask("{command} {group} one-too-many", "ERR full")
-    agent.ask("{command} {group} {long_name(0)}", "OK 1")
   }
 }
 
