@@ -28,9 +28,11 @@ const limits: conns.Limits = conns.Limits {
 const shutdown_timeout = 4s
 const max_batch_size = 1_024
 
-// How much all the backlogs may hold. Even the smaller limit has room for the longest listing.
-const max_total_backlog = 128 << 20
-const max_total_backlog_in_little_memory = 64 << 20
+// How many bytes all the connections together may hold. Tests use less.
+pub data Budget {
+  // Listings only get half of this if memory is short, which still has room for the longest.
+  replies: Size = 128 << 20,
+}
 
 // A listing of up to this many mounts fits in a write buffer, and may pass others that are waiting.
 const short_listing = 100
@@ -40,6 +42,7 @@ const short_listing = 100
 const max_listed_per_session = 1_000
 
 type Server {
+  budget: Budget,
   connections: Conns<ConnectionId> = Conns<ConnectionId>.new(limits),
   sessions: Map<ConnectionId, Session> = Map(),  // A connection has none once it's closing.
   backlogs: Map<ConnectionId, Backlog> = Map(),  // Most connections have none.
@@ -68,8 +71,9 @@ pub fn serve(
   listener: net.Conn,
   measure: fn(Request) -> Size?,
   submit: fn(take List<Request>) -> List<Reply>,
+  budget: Budget = Budget {},
 ) {
-  var server = Server {}
+  var server = Server { budget }
   while not tasks.is_canceled() { server.run_round([listener.id()], measure, submit) }
 
   Net.close(listener)
@@ -154,8 +158,8 @@ fn Server.put_in_line(edit self, id: ConnectionId) {
 fn Server.room_for_listings(self) -> Int {
   var total = 0
   for _, backlog in @backlogs { total += backlog.size() }
-  has_memory = config.has_memory_for_growth(max(max_total_backlog - total, 0))
-  limit = if has_memory { max_total_backlog } else { max_total_backlog_in_little_memory }
+  has_memory = config.has_memory_for_growth(max(@budget.replies - total, 0))
+  limit = if has_memory { @budget.replies } else { @budget.replies / 2 }
   ((limit - total) / protocol.max_listed_size).clamp(0, max_mounts_per_number)
 }
 
