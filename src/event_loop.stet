@@ -7,7 +7,8 @@
 //
 // The exception is a listing, which is a reply that lists mounts or machines, and can take 52 MB.
 // Its size is found before its request runs, and the request waits until there's room for it. A
-// machine that's listed counts as a mount.
+// machine that's listed counts as a mount. That wait is limited, since a client that has given up
+// looks just like one that has only finished sending.
 import conns { Conns }
 import net
 import tasks
@@ -25,8 +26,10 @@ const limits: conns.Limits = conns.Limits {
   write_timeout: 30s,
 }
 
+const max_wait_for_room = 5s
 const shutdown_timeout = 4s
 const max_batch_size = 1_024
+const max_accepts_per_round = 64
 
 // How many bytes all the connections together may hold. Tests use less.
 pub data Budget {
@@ -96,12 +99,13 @@ fn Server.run_round(
   measure: fn(Request) -> Size?,
   submit: fn(take List<Request>) -> List<Reply>,
 ) {
-  has_work = not @turns.is_empty() or (@was_busy and not @waiting.is_empty())
-  tasks.limit_waits(
-    if has_work { 0s } else { forever },
-    () => @connections.wait_and_accept(listeners),
-  )
-  while @connections.next() is some(event) { @handle(event) }
+  // A wait accepts one connection, and a round is slow while thousands of listings are waiting. So
+  // with one wait a round, a new agent would queue for many seconds behind other clients' retries.
+  for accepted in 0..max_accepts_per_round {
+    last_id = @last_id
+    @handle_events(listeners, timeout: if accepted == 0 { @time_until_work() } else { 0s })
+    if @last_id == last_id { break }
+  }
 
   Batch { requests, senders, goodbyes, .. } = @take_batch(measure)
   @was_busy = not requests.is_empty()
@@ -113,6 +117,18 @@ fn Server.run_round(
     @send(id, goodbye)
     @close_if_finished(id)
   }
+}
+
+// Returns how long the loop may wait for an event.
+fn Server.time_until_work(self) -> Duration {
+  if not @turns.is_empty() or (@was_busy and not @waiting.is_empty()) { return 0s }
+  deadline = @waiting.filter_map(id => @sessions.get(id)?.deadline).min() else return forever
+  max(deadline - Clock.monotonic(), 0s)
+}
+
+fn Server.handle_events(edit self, listeners: [net.ConnId], timeout: Duration) {
+  tasks.limit_waits(timeout, () => @connections.wait_and_accept(listeners))
+  while @connections.next() is some(event) { @handle(event) }
 }
 
 fn Server.handle(edit self, take event: conns.Event<ConnectionId>) {
@@ -188,12 +204,17 @@ fn Server.take_turn(edit self, id: ConnectionId, measure: fn(Request) -> Size?, 
   }
 
   match session.next() {
-    :request(request) => if measure(request) is some(size)
-        and not batch.reserve_room(id, size, others_are_waiting: not @waiting.is_empty()) {
-      session.postpone(request)
-      @waiting.push(id)
-    } else {
-      @admit(id, request, edit batch)
+    :request(request) => {
+      size = measure(request) else return @admit(id, request, edit batch)
+      now = Clock.monotonic()
+      if size > 0 and session.is_overdue(now) {
+        @end_session(id, protocol.busy_error, edit batch)
+      } else if batch.reserve_room(id, size, others_are_waiting: not @waiting.is_empty()) {
+        @admit(id, request, edit batch)
+      } else {
+        session.postpone(request, deadline: now + max_wait_for_room)
+        @waiting.push(id)
+      }
     }
     :incomplete => {
       session.is_in_line = false

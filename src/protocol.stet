@@ -13,6 +13,9 @@ pub const max_listed_size = "slave  group=\n".size + 2 * max_name_size
 // The reply to a line that isn't a request.
 pub const syntax_error = "ERR syntax\n"
 
+// The reply to a listing that has waited too long for room.
+pub const busy_error = "ERR busy\n"
+
 pub fn parse(line: [u8]) -> Request? {
   claim never panics
 

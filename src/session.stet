@@ -9,6 +9,8 @@ pub type Session {
   lines: streams.LineReader = streams.LineReader.new_fail_fast(protocol.max_line_size),
   received: List<u8> = [],
   postponed: Request? = none,
+  // Its current request's, once that's been postponed.
+  pub readonly deadline: MonotonicTime? = none,
   has_input_ended: Bool = false,
   pub is_in_line: Bool = false,  // Whether it's waiting for a turn in the event loop.
 }
@@ -29,13 +31,21 @@ pub fn Session.receive(edit self, bytes: [u8]) {
 // Call this when the client has finished sending, or the server is shutting down.
 pub fn Session.end_input(edit self) { @has_input_ended = true }
 
-// Makes `next` return the request again.
-pub fn Session.postpone(edit self, take request: Request) { @postponed = request }
+// Makes `next` return the request again. A request keeps the first deadline that it's given.
+pub fn Session.postpone(edit self, take request: Request, deadline: MonotonicTime) {
+  @postponed = request
+  if @deadline is none { @deadline = deadline }
+}
+
+pub fn Session.is_overdue(self, now: MonotonicTime) -> Bool {
+  @deadline is some(deadline) and now >= deadline
+}
 
 // A last line with no ending is never run, since its last word may have been cut short.
 pub fn Session.next(edit self) -> Input {
   if @postponed.take() is some(request) { return :request(request) }
 
+  @deadline = none
   has_line = @lines.next_from_buffer(edit @received, ended: false) catch _ { return :invalid }
   if not has_line {
     return if @has_input_ended { :ended } else { :incomplete }

@@ -24,14 +24,31 @@ fn check_many_agents(port: net.Port) {
   }
 }
 
+// Sends the request again, on a new connection, each time that it has waited 5 seconds for room.
+fn ask_for_listing(port: net.Port, request: Str, expected: Str) -> Client {
+  for _ in 0..10 {
+    var operator = connect(port)
+    start = Clock.monotonic()
+    operator.socket.add("{request}\n")
+    line = operator.read_line()
+    if line == expected { return operator }
+    waited = Clock.monotonic() - start
+    if line != "ERR busy" or waited < 5s {
+      panic("expected {expected}, but got {line} after {waited}")
+    }
+  }
+
+  panic("there was never room for {request}")
+}
+
 // Together, these listings are more than the server will hold in memory at once.
 fn check_listings(port: net.Port, group: Str, operator_count: Int) {
   tasks.each_index(operator_count, _ => {
-    var operator = connect(port)
-    operator.ask("WHO 1", "OK live group={group} members={max_mounts} slaves={max_mounts}")
+    head = "OK live group={group} members={max_mounts} slaves={max_mounts}"
+    var operator = ask_for_listing(port, "WHO 1", head)
     for i in 0..max_mounts { operator.expect_line("slave {long_name(i)} group={group}") }
 
-    operator.ask("FREE {group}", "ERR has_members {max_mounts}")
+    operator = ask_for_listing(port, "FREE {group}", "ERR has_members {max_mounts}")
     for i in 0..max_mounts { operator.expect_line("member {long_name(i)}") }
   })
 }
