@@ -248,6 +248,17 @@ test "a client that stops reading is disconnected, and its later requests aren't
   })
 }
 
+test "a request behind a listing isn't run when its client hangs up without reading that" {
+  with_server(() => {
+    _ = create_big_group()
+    _ = write_bytes("gone", "{"FREE big\n".repeat(2)}CREATE late\n", 0s)
+    wait(3s)
+    close("gone")
+    wait(1s)
+    expect send("quick", "WHO 2") == "OK free"
+  })
+}
+
 test "a client may leave a reply unread for 30 seconds" {
   with_server(() => {
     listing = create_big_group()

@@ -100,5 +100,10 @@ fn main() {
   half_closed.expect_line("OK shared=0 master=3")
   half_closed.expect_end()
   agent.ask("CREATE new", "OK 5")
+
+  // There's room now, so this client leaves partway through its listing.
+  give_up_after(port, 3s)
+  _ = tasks.sleep(1s)
+  agent.ask("TRACE n2:/a", "OK shared=0 master=3")
   stop_server(server)
 }
