@@ -10,7 +10,8 @@ import ./terms { Name }
 
 const server_port: net.Port = 7400
 const max_wait = 5s
-const slack = 500ms  // for the network, and for the test's own delays
+const disk_time = 20ms
+const slack = 500ms  // for the network and the disk
 
 // One huge listing that is left unread keeps a long one waiting, and leaves room for a medium one.
 const budget: Budget = Budget { replies: 1 << 20 }
@@ -57,6 +58,13 @@ fn run(request: Request) -> Reply {
   :refused(:has_members(List.filled_by(members_of(name), _ => member)))
 }
 
+// A batch's requests all run at the same time, and no two batches do.
+fn submit(requests: [Request]) -> List<Reply> {
+  replies = requests.map(request => run(request))
+  _ = tasks.sleep(disk_time)
+  replies
+}
+
 fn with_server<E>(work: fn() fails E) {
   listener = net.listen("127.0.0.1", server_port)
   tasks.cancel_when(
@@ -64,7 +72,7 @@ fn with_server<E>(work: fn() fails E) {
     () => event_loop.serve(
       listener,
       request => listing_size(request),
-      requests => requests.map(request => run(request)),
+      requests => submit(requests),
       budget,
     ),
   )
@@ -157,5 +165,36 @@ test "clients that give up on their listings don't keep their connections" (burs
     _ = tasks.sleep(max_wait + slack)
     expect Network.open(Int(fake_net.Side.server)) == 1
     Net.close(operator)
+  })
+}
+
+type Flood = List<(Line, Repeats)> where 1 <= it.size <= 3
+type Millis = Int where 0 <= it <= 200
+
+// The longer runs of commands take several batches.
+table Repeats | count: Int {
+  once        | 1
+  dozens      | 30
+  thousands   | 2_500
+}
+
+// The server only learns that a client has gone from a reply that bounces, so it may run one more
+// batch of that client's lines. A long reply is never all sent, so no line behind that may run.
+test "a client that has hung up has no lines run once a reply to it has bounced" (
+  flood: Flood,
+  patience: Millis,
+) with fake_net, Journal = Runs {} {
+  Network.set_faults(fake_net.Faults { ..fake_net.no_faults, buffer_bytes: 128 << 10 })
+  with_server(() => {
+    lines = flood.flat_map(((line, repeats)) => List.filled(repeats.count, line))
+    socket = send("gone", lines)
+    _ = tasks.sleep(1ms * patience)
+    Net.close(socket)
+    closed = Clock.monotonic()
+    _ = tasks.sleep(20s)
+
+    times = Journal.times_of("gone")
+    expect Set.of(times.filter(time => time > closed)).size <= 1
+    if lines.find_where(line => line is :long | :huge) is some(at) { expect times.size <= at + 1 }
   })
 }
