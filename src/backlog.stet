@@ -16,8 +16,8 @@ pub fn Backlog.add(edit self, take text: Text) {
   if @bytes.is_empty() { @bytes = text.into_bytes() } else { @bytes.extend(text) }
 }
 
-// Passes on as much as fits, and returns whether it's finished. If it isn't, the connection will
-// get a :writable event.
+// Passes on as much as fits, and returns whether it's finished, as it also is if the client has
+// gone. If it isn't, the connection will get a :writable event.
 pub fn Backlog.flush(edit self, edit connections: Conns<ConnectionId>, id: ConnectionId) -> Bool {
   while @sent < @bytes.size {
     end = min(@sent + buffer_size, @bytes.size)

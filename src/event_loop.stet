@@ -59,9 +59,10 @@ type Server {
 
 // The work of one round.
 type Batch {
-  room: Int,  // How many more mounts its replies may list.
+  room: Int,              // How many more mounts its replies may list.
   added_mounts: Int = 0,  // How much longer its requests may have made any listing.
-  listed: Map<ConnectionId, Int> = Map(),  // How many mounts each session has asked for.
+  // How many mounts each session that has had a turn has asked for.
+  listed: Map<ConnectionId, Int> = Map(),
   requests: List<Request> = [],
   senders: List<ConnectionId> = [],  // Who sent each request.
   // Who to close after the replies, with a last message.
@@ -135,7 +136,8 @@ fn Server.handle(edit self, take event: conns.Event<ConnectionId>) {
   match take event {
     :accepted(socket, _) => {
       @last_id += 1
-      if @connections.add(@last_id, socket) { @sessions[@last_id] = Session.new() }
+      session = Session.new(socket.id())
+      if @connections.add(@last_id, socket) { @sessions[@last_id] = session }
     }
     :data(id, bytes) => if edit @sessions.get(id) is some(session) {
       session.receive(bytes)
@@ -198,6 +200,18 @@ fn Server.take_batch(edit self, measure: fn(Request) -> Size?) -> Batch {
 
 fn Server.take_turn(edit self, id: ConnectionId, measure: fn(Request) -> Size?, edit batch: Batch) {
   edit session = @sessions.get(id) else return  // It was closed while it was in line.
+
+  // A client that has gone may be resending these lines, so running them could undo newer ones.
+  // No reply is written while a batch is taken, so it's enough to ask at its first turn.
+  if not batch.listed.has(id) {
+    if has_gone(edit @connections, id, session.socket) {
+      _ = @sessions.swap_remove(id)
+      return @connections.abort(id)
+    }
+
+    batch.listed[id] = 0
+  }
+
   if @backlogs.has(id) {
     session.is_in_line = false  // The :writable event will put it back.
     return
@@ -224,6 +238,11 @@ fn Server.take_turn(edit self, id: ConnectionId, measure: fn(Request) -> Size?, 
     :invalid => @end_session(id, protocol.syntax_error, edit batch)
     :ended => @end_session(id, "", edit batch)
   }
+}
+
+// Whether a reply has failed, or would. No event says so while the connection isn't being read.
+fn has_gone(edit connections: Conns<ConnectionId>, id: ConnectionId, socket: net.ConnId) -> Bool {
+  connections.send(id, "") is :closed or Net.peek(socket) is :broken
 }
 
 // Returns false if a listing of this size has to wait. An empty one always fits as a batch begins.

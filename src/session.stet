@@ -1,4 +1,5 @@
 // One connection's input, from the bytes that arrive to the requests that they hold.
+import net
 import streams
 import ./engine { Request }
 import ./protocol
@@ -6,6 +7,7 @@ import ./protocol
 pub type ConnectionId = distinct Int
 
 pub type Session {
+  pub readonly socket: net.ConnId,
   lines: streams.LineReader = streams.LineReader.new_fail_fast(protocol.max_line_size),
   received: List<u8> = [],
   postponed: Request? = none,
@@ -22,7 +24,7 @@ pub type Input =
   | incomplete  // There's no whole line yet.
   | ended       // There will be no more whole lines.
 
-pub fn Session.new() -> Session { Session {} }
+pub fn Session.new(socket: net.ConnId) -> Session { Session { socket } }
 
 pub fn Session.receive(edit self, bytes: [u8]) {
   if not @has_input_ended { @received.extend(bytes) }

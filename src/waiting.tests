@@ -65,17 +65,74 @@ fn submit(requests: [Request]) -> List<Reply> {
   replies
 }
 
+// A write to a client that has closed makes it reset the connection. Linux's `peek` reports that,
+// and fake_net's doesn't, so this adds it.
+type WithResets {}
+
+WithResets is Net {
+  forward listen,
+    listen_as,
+    accept,
+    connect,
+    connect_public,
+    read,
+    write,
+    write_pieces,
+    write_counted,
+    read_some,
+    wait_for_any,
+    wait_for_close,
+    bytes_written,
+    unacked_bytes,
+    peer_key,
+    cancel_on_close,
+    shutdown,
+    cancel_holder,
+    close,
+    reset_on_close,
+    is_open,
+    keep_open,
+    attach_to_task
+
+  fn write_some(self, socket: net.Conn, bytes: [u8]) -> Net.write_some {
+    Resets.note_write(fake_net.connection_number(socket))
+    Net.write_some(socket, bytes)
+  }
+
+  fn peek(self, socket: net.Conn) -> Net.peek {
+    if Resets.is_reset(fake_net.connection_number(socket)) { :broken } else { Net.peek(socket) }
+  }
+}
+
+shared port Resets = HangUps { note_close, note_write, is_reset }
+
+type HangUps { closed: Set<Int> = Set(), reset: Set<Int> = Set() }
+
+fn HangUps.note_close(edit self, connection: Int) { _ = @closed.add(connection) }
+
+fn HangUps.note_write(edit self, connection: Int) {
+  if @closed.has(connection) { _ = @reset.add(connection) }
+}
+
+fn HangUps.is_reset(self, connection: Int) -> Bool { @reset.has(connection) }
+
+with fake_net, Journal = Runs {}, Resets = HangUps {}
+
+fn hang_up(socket: net.Conn) {
+  Resets.note_close(fake_net.connection_number(socket))
+  Net.close(socket)
+}
+
 fn with_server<E>(work: fn() fails E) {
   listener = net.listen("127.0.0.1", server_port)
-  tasks.cancel_when(
-    work,
-    () => event_loop.serve(
+  tasks.cancel_when(work, () => with Net = WithResets {} {
+    event_loop.serve(
       listener,
       request => listing_size(request),
       requests => submit(requests),
       budget,
-    ),
-  )
+    )
+  })
 }
 
 fn send(client: Str, lines: [Line]) -> net.Conn {
@@ -123,7 +180,7 @@ fn read_replies(client: Str, socket: net.Conn, lines: [Line], stalls_end: Monoto
 // Once a client has waited as long as README.md says, nothing that it sent can undo what it does.
 fn give_up(client: Str, socket: net.Conn, patience: Duration) {
   _ = tasks.sleep(patience)
-  Net.close(socket)
+  hang_up(socket)
   closed = Clock.monotonic()
   _ = tasks.sleep(20s)
   expect Journal.times_of(client).all(time => time <= closed + max_wait + slack)
@@ -144,7 +201,7 @@ type StallSeconds = Int where 0 <= it <= 25
 test "a request runs soon or never, whoever holds the room and whoever gives up" (
   stall_seconds: StallSeconds,
   clients: [Client; 3],
-) with fake_net, Journal = Runs {} {
+) {
   with_server(() => {
     stall = 1s * stall_seconds
     stalls_end =
@@ -156,15 +213,14 @@ test "a request runs soon or never, whoever holds the room and whoever gives up"
   })
 }
 
-test "clients that give up on their listings don't keep their connections" (bursts: [Lines; 3])
-    with fake_net, Journal = Runs {} {
+test "clients that give up on their listings don't keep their connections" (bursts: [Lines; 3]) {
   with_server(() => {
     operator = send("operator", [:huge])
     _ = tasks.sleep(1s)
-    for lines in bursts { Net.close(send("retry", lines)) }
+    for lines in bursts { hang_up(send("retry", lines)) }
     _ = tasks.sleep(max_wait + slack)
     expect Network.open(Int(fake_net.Side.server)) == 1
-    Net.close(operator)
+    hang_up(operator)
   })
 }
 
@@ -183,13 +239,13 @@ table Repeats | count: Int {
 test "a client that has hung up has no lines run once a reply to it has bounced" (
   flood: Flood,
   patience: Millis,
-) with fake_net, Journal = Runs {} {
+) {
   Network.set_faults(fake_net.Faults { ..fake_net.no_faults, buffer_bytes: 128 << 10 })
   with_server(() => {
     lines = flood.flat_map(((line, repeats)) => List.filled(repeats.count, line))
     socket = send("gone", lines)
     _ = tasks.sleep(1ms * patience)
-    Net.close(socket)
+    hang_up(socket)
     closed = Clock.monotonic()
     _ = tasks.sleep(20s)
 
