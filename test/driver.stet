@@ -83,6 +83,13 @@ pub fn start_server(port: net.Port, memory_limit: Literal = "4G") -> exec.Child 
   server
 }
 
+// Fails if the server's resident memory has ever passed the limit.
+pub fn expect_peak_within(server: exec.Child, max_megabytes: Int) {
+  status = io.read("/proc/{Exec.pid(server)}/status").utf8_lossy()
+  kilobytes = status.cut_text("VmHWM:").1?.words().first()?.to_int() else panic("there's no peak")
+  if kilobytes > max_megabytes << 10 { panic("the server took {kilobytes >> 10} MB") }
+}
+
 pub fn stop_server(server: exec.Child) {
   if exec.stop(server, :term, 60s) is not :exited(0) { panic("the server didn't stop cleanly") }
 }
