@@ -1,0 +1,88 @@
+// Many clients send without reading. They use the real event loop, with a small budget and a
+// stand-in for the engine that counts the bytes of its replies.
+import fake_net
+import net
+import streams
+import tasks
+import ./engine { Reply, Request }
+import ./event_loop { Budget }
+import ./protocol
+import ./queries { Slave, Usage }
+import ./terms { Name }
+
+const server_port: net.Port = 7400
+const budget: Budget = Budget { replies: 1 << 20 }
+const network_buffer_size = 16 << 10
+
+// `WHO n` lists n - 1 slaves here, and each line of its reply is about 300 bytes.
+table Listing | slaves: Size {
+  empty       | 0
+  single      | 1
+  short       | 50
+  long        | 200
+}
+
+fn listing_size(request: Request) -> Size {
+  :look_up(:who(number)) = request else panic("the test sends no other request")
+  number - 1
+}
+
+shared port Meter = Counter { add, total }
+
+type Counter { bytes: Int = 0 }
+
+fn Counter.add(edit self, bytes: Size) { @bytes += bytes }
+
+fn Counter.total(self) -> Int { @bytes }
+
+fn run(request: Request) -> Reply {
+  name = Name.of("n".repeat(255)) else panic("that's a name")
+  slaves = List.filled_by(listing_size(request), _ => Slave { mount: name, group: none })
+  reply: Reply = :looked_up(:in_use(Usage { group: name, is_live: true, member_count: 0, slaves }))
+  Meter.add(protocol.format(reply).size)
+  reply
+}
+
+type ClientCount = Int where 1 <= it <= 60
+type LineCount = Int where 1 <= it <= 600
+
+// Each client asks for about `line_count` lines of replies.
+test "the replies that clients haven't read stay near the budget, and others are still served" (
+  client_count: ClientCount,
+  line_count: LineCount,
+  listing: Listing,
+  are_staggered: Bool,
+  finish_sending: Bool,
+) with fake_net, Meter = Counter {} {
+  Network.set_faults(fake_net.Faults { ..fake_net.no_faults, buffer_bytes: network_buffer_size })
+  listener = net.listen("127.0.0.1", server_port)
+  tasks.cancel_when(
+    () => {
+      requests = "WHO {listing.slaves + 1}\n".repeat(line_count.ceil_div(listing.slaves + 1))
+      clients = List.filled_by(client_count, _ => net.connect("127.0.0.1", server_port))
+      for client in clients {
+        client.add(requests)
+        if finish_sending { Net.shutdown(client) }
+        if are_staggered { _ = tasks.sleep(10ms) }
+      }
+
+      _ = tasks.sleep(10s)
+      expect Meter.total() - client_count * network_buffer_size <= 2 * budget.replies
+
+      agent = net.connect("127.0.0.1", server_port)
+      agent.add("WHO 1\n".repeat(100))
+      var lines = streams.LineReader.new(1_024)
+      tasks.limit_waits(1s, () => {
+        for _ in 0..100 {
+          expect agent.next_line(edit lines) and lines.line().starts_with("OK live")
+        }
+      })
+    },
+    () => event_loop.serve(
+      listener,
+      request => listing_size(request),
+      requests => requests.map(request => run(request)),
+      budget,
+    ),
+  )
+}
