@@ -16,6 +16,7 @@ import server/config
 import ./backlog { Backlog }
 import ./engine { Reply, Request }
 import ./protocol
+import ./ration
 import ./session { ConnectionId, Session }
 import ./terms { max_mounts_per_number }
 
@@ -33,6 +34,7 @@ const max_accepts_per_round = 64
 
 // How many bytes all the connections together may hold. Tests use less.
 pub data Budget {
+  requests: Size = 16 << 20,  // Beyond this, each connection only reads a little at a time.
   // Listings only get half of this if memory is short, which still has room for the longest.
   replies: Size = 128 << 20,
 }
@@ -128,7 +130,9 @@ fn Server.time_until_work(self) -> Duration {
 }
 
 fn Server.handle_events(edit self, listeners: [net.ConnId], timeout: Duration) {
-  tasks.limit_waits(timeout, () => @connections.wait_and_accept(listeners))
+  var room: Int = @budget.requests
+  for _, session in @sessions { room -= session.size() }
+  tasks.limit_waits(timeout, () => ration.wait_and_accept(edit @connections, listeners, room))
   while @connections.next() is some(event) { @handle(event) }
 }
 

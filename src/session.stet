@@ -1,6 +1,5 @@
 // One connection's input, from the bytes that arrive to the requests that they hold.
 import net
-import streams
 import ./engine { Request }
 import ./protocol
 
@@ -8,14 +7,14 @@ pub type ConnectionId = distinct Int
 
 pub type Session {
   pub readonly socket: net.ConnId,
-  lines: streams.LineReader = streams.LineReader.new_fail_fast(protocol.max_line_size),
   received: List<u8> = [],
+  parsed: Size = 0,  // How much of that has been made into requests.
   postponed: Request? = none,
   // Its current request's, once that's been postponed.
   pub readonly deadline: MonotonicTime? = none,
   has_input_ended: Bool = false,
   pub is_in_line: Bool = false,  // Whether it's waiting for a turn in the event loop.
-}
+} where parsed <= received.size
 
 // What a session has next.
 pub type Input =
@@ -25,6 +24,9 @@ pub type Input =
   | ended       // There will be no more whole lines.
 
 pub fn Session.new(socket: net.ConnId) -> Session { Session { socket } }
+
+// How much memory its input holds, which includes the part that has been parsed.
+pub fn Session.size(self) -> Size { @received.size }
 
 pub fn Session.receive(edit self, bytes: [u8]) {
   if not @has_input_ended { @received.extend(bytes) }
@@ -48,10 +50,16 @@ pub fn Session.next(edit self) -> Input {
   if @postponed.take() is some(request) { return :request(request) }
 
   @deadline = none
-  has_line = @lines.next_from_buffer(edit @received, ended: false) catch _ { return :invalid }
-  if not has_line {
-    return if @has_input_ended { :ended } else { :incomplete }
+  start = @parsed
+  if @received[start..].first_items(protocol.max_line_size).find('\n') is some(length) {
+    @parsed += length + 1
+    return :request(protocol.parse(@received[start..start + length]) else return :invalid)
   }
 
-  :request(protocol.parse(@lines.line()) else return :invalid)
+  if @received.size - start > protocol.max_line_size { return :invalid }
+
+  // The rest of the line may be long in coming, so this keeps none of the buffer's spare room.
+  @parsed = 0
+  @received = copy @received[start..]
+  if @has_input_ended { :ended } else { :incomplete }
 }
