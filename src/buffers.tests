@@ -11,7 +11,7 @@ import ./queries { Slave, Usage }
 import ./terms { Name }
 
 const server_port: net.Port = 7400
-const budget: Budget = Budget { replies: 1 << 20 }
+const budget: Budget = Budget { requests: 8 << 10, replies: 1 << 20 }
 const network_buffer_size = 16 << 10
 
 // `WHO n` lists n - 1 slaves here, and each line of its reply is about 300 bytes.
@@ -43,17 +43,34 @@ fn run(request: Request) -> Reply {
   reply
 }
 
+with fake_net, Meter = Counter {}
+
 type ClientCount = Int where 1 <= it <= 60
 type LineCount = Int where 1 <= it <= 600
 
-// Each client asks for about `line_count` lines of replies.
 test "the replies that clients haven't read stay near the budget, and others are still served" (
   client_count: ClientCount,
   line_count: LineCount,
   listing: Listing,
   are_staggered: Bool,
   finish_sending: Bool,
-) with fake_net, Meter = Counter {} {
+) {
+  check_unread(client_count, line_count, listing, are_staggered, finish_sending)
+}
+
+// Few drawn runs are this large.
+test "unread replies stay near the budget when each of many clients has whole batches to itself" {
+  check_unread(60, 600, each(Listing.all), are_staggered: true, finish_sending: false)
+}
+
+// Each client asks for about `line_count` lines of replies.
+fn check_unread(
+  client_count: ClientCount,
+  line_count: LineCount,
+  listing: Listing,
+  are_staggered: Bool,
+  finish_sending: Bool,
+) {
   Network.set_faults(fake_net.Faults { ..fake_net.no_faults, buffer_bytes: network_buffer_size })
   listener = net.listen("127.0.0.1", server_port)
   tasks.cancel_when(

@@ -35,11 +35,12 @@ const max_accepts_per_round = 64
 // How many bytes all the connections together may hold. Tests use less.
 pub data Budget {
   requests: Size = 16 << 20,  // Beyond this, each connection only reads a little at a time.
-  // Listings only get half of this if memory is short, which still has room for the longest.
+  // Listings only get half of this if memory is short, which still has room for the longest. Once
+  // other replies have taken an eighth more, each session gets just one turn in a batch.
   replies: Size = 128 << 20,
 }
 
-// A listing of up to this many mounts fits in a write buffer, and may pass others that are waiting.
+// A listing of up to this many mounts takes little room, and may pass others that are waiting.
 const short_listing = 100
 
 // A session that has listed this many mounts gets no more turns in that batch, so that a client
@@ -176,25 +177,32 @@ fn Server.put_in_line(edit self, id: ConnectionId) {
   @turns.push_back(id)
 }
 
-// Returns how many mounts the next batch may list. With no backlogs, any one listing fits.
-fn Server.room_for_listings(self) -> Int {
+fn Server.total_backlog(self) -> Int {
   var total = 0
-  for _, backlog in @backlogs { total += backlog.size() }
-  has_memory = config.has_memory_for_growth(max(@budget.replies - total, 0))
+  for id, backlog in @backlogs { total += backlog.size() + @connections.unsent_bytes(id) }
+  total
+}
+
+// Returns how many mounts the next batch may list. With no backlogs, any one listing fits.
+fn Server.room_for_listings(self, backlogged: Int) -> Int {
+  has_memory = config.has_memory_for_growth(max(@budget.replies - backlogged, 0))
   limit = if has_memory { @budget.replies } else { @budget.replies / 2 }
-  ((limit - total) / protocol.max_listed_size).clamp(0, max_mounts_per_number)
+  ((limit - backlogged) / protocol.max_listed_size).clamp(0, max_mounts_per_number)
 }
 
 fn Server.take_batch(edit self, measure: fn(Request) -> Size?) -> Batch {
-  var batch = Batch { room: @room_for_listings() }
+  backlogged = @total_backlog()
+  is_over_budget = backlogged > @budget.replies + @budget.replies / 8
+  var batch = Batch { room: @room_for_listings(backlogged) }
   while @waiting.pop() is some(id) { @turns.push_front(id) }
 
   var resting = List<ConnectionId>()
   while batch.requests.size < max_batch_size and @turns.pop_front() is some(id) {
-    if (batch.listed.get(id) else 0) < max_listed_per_session {
-      @take_turn(id, measure, edit batch)
-    } else {
+    if batch.listed.get(id) is some(listed)
+        and (is_over_budget or listed >= max_listed_per_session) {
       resting.push(id)
+    } else {
+      @take_turn(id, measure, edit batch)
     }
   }
 
