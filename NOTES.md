@@ -63,6 +63,6 @@
 - There's no sign-in, so anyone who can reach the port may do everything.
 - There's no time limit for reading a whole listing, so a client or two that read the longest ones very
   slowly keep other long listings waiting.
-- A log that's been cut short looks like a crash's unfinished write, so the server logs a warning and
-  starts. If something else cut it, such as a bad copy, the lost numbers and stamps are issued again.
-  The other damage that was tried stops the server, with exit code 4.
+- A log whose end is lost or damaged may look whole, or like a crash's unfinished write. The server then
+  starts, with or without a warning, and can issue numbers and stamps again. The other damage that was
+  tried stops the server, with exit code 4.

@@ -6,6 +6,8 @@ A TCP server that issues the shared and master numbers of mount peer groups, and
 
 SIGTERM or Ctrl-C stops it. There's no sign-in, so listen only where agents and operators can reach it. After the first start, set `DATA_THERE=1`, so that a missing data folder is an error and doesn't restart the numbers from 1. After a crash, start and stop the same build once before you upgrade. Data from a build without `DROP` opens, but such a build can't open it again afterward, so keep a copy if you may go back.
 
+**Copy the data only after a clean stop.** A log whose end is lost or damaged, as in a copy that was made while the server ran, may still open, with or without a warning. The server can then issue numbers and stamps again.
+
 The memory limit is the container's or the machine's, unless you set one, as in `STET_MEMORY=2G`. Allow 512 MB or more if groups may be very large, since the longest listing takes about 110 MB to send. A mount that's on a machine is indexed, so it takes 30 to 50% more memory than it did before `DROP`, and about twice as much if it's that machine's only one.
 
 ## The protocol
@@ -92,7 +94,7 @@ These hold for any number of groups and mounts, after any requests. A command is
 - Parsing a line, running it and wording its reply never panic, unless memory or the numbers run out.
 
 The proofs leave out three things:
-- **Restarts.** The rules hold across one only if what was saved comes back whole. Writing a snapshot's rows out and reading them back isn't proved. If the log has been cut short, numbers and stamps can be issued again.
+- **Restarts.** The rules hold across one only if what was saved comes back whole. Writing a snapshot's rows out and reading them back isn't proved. If the log's end is lost or damaged, numbers and stamps can be issued again.
 - **Short memory and a failing disk.** A command may then get `ERR unavailable` or `ERR in_doubt` in place of its answer. It isn't proved that `unavailable` means that nothing was done.
 - **The connection.** It isn't proved that a line is read as the right request, that its answer is worded correctly, or that a reply is ever sent. The code that serves connections isn't proved free of panics, or to stay within the memory limit.
 

@@ -1,8 +1,8 @@
 // These tests run the real main on a simulated network, disk and clock.
 import tasks
 import server/scenarios {
-  checkpoint, close, kill, power_loss, run_command, send_sigterm, set_disk_fault, start, wait,
-  write_bytes, write_bytes_until,
+  checkpoint, close, kill, power_loss, read_file_bytes, run_command, send_sigterm, set_disk_fault,
+  start, wait, write_bytes, write_bytes_until, write_file,
 }
 import ./model { Model, Step }
 
@@ -631,6 +631,22 @@ test "with DATA_THERE=1, a missing data folder doesn't restart the numbers from 
 
     start(["DATA_THERE=1"])
     expect send("b", "CREATE green") == "OK 2"
+  })
+}
+
+test "a copy of the data that's made after a clean stop issues no number again" {
+  with_server(() => {
+    for line in ["CREATE web", "SLAVE web n1:/a", "FREE web", "CREATE logs"] {
+      expect send("a", line).starts_with("OK")
+    }
+
+    send_sigterm()
+    for name in ["state_machine.0", "state_machine.1"] {
+      write_file("copy/{name}", read_file_bytes("data/{name}") else panic("the data has {name}"))
+    }
+
+    start(["DATA_THERE=1", "--listen", "127.0.0.1:8090", "--data", "copy"])
+    expect send("b", "CREATE new") == "OK 3"
   })
 }
 
