@@ -1,11 +1,5 @@
 # Notes
 
-## Open question
-- Should a `RENAME` change stamps? Its ticket doesn't say, and until now only `JOIN` and `SLAVE` did. But
-  rule 7 needs it, or a `DROP` with an earlier stamp would remove a mount that had just been renamed onto
-  the machine. So the new name's machine gets a new stamp, even if the mount was on it already. A machine
-  that only loses the mount keeps its stamp, as after a `LEAVE`.
-
 ## Rules that must always hold
 1. No two live groups ever share a number.
 2. A new group gets the smallest number that is neither live nor held, so a number that a slave still
@@ -23,6 +17,10 @@
 10. A `RENAME` changes no group's number, no count of members or slaves, and no other mount.
 11. A mount that's being renamed is always known by exactly one of its two names, to other clients and
     across a crash.
+12. No listing waits much over 5 seconds for room.
+13. Neither a request that gets `ERR busy` nor any behind it is ever run.
+14. Once a reply can't be sent because its client has gone, that connection's later lines aren't run.
+15. Removing a third of what a full server holds makes room, with no restart.
 
 ## Other rules
 - Numbers start at 1.
@@ -43,7 +41,8 @@
 - The last word of `MACHINES` is a machine's name, so a colon in it is `ERR syntax`. That of `MOUNTS` may
   be any name. A stamp is read as `WHO`'s number is, so 0 is `ERR syntax` and not `ERR stale`.
 - A machine may have any number of mounts. The time for `MOUNTS` and `DROP` depends on those, and not on
-  the size of the cluster. But like a `LEAVE`, a `DROP` sometimes shrinks a table that has halved.
+  the size of the cluster. But like a `LEAVE`, a `DROP` sometimes shrinks a table that has lost a
+  quarter of its entries.
 - Listings are sorted by name, byte by byte.
 - A line may end in LF or CR LF, and be 1,024 bytes long with its ending. A last line with no ending
   isn't run.
@@ -54,15 +53,21 @@
   clients haven't finished reading, or in 64 MB if memory is getting short. One of over 100 names also
   waits behind any that are waiting already. A `DROP`, or a `FREE` that succeeds, lists none, so it never
   waits for a slow reader, and nor do other connections' other requests.
+- A listing's 5 seconds begin when its turn comes and there's no room, so each listing on a connection
+  has its own. A request that would list no names, such as a `WHO` of a number with no slaves, never gets
+  `ERR busy`.
+- A connection that has been reset has no more lines run, even if no reply to it has failed yet. One that
+  was closed in the ordinary way looks like one that has finished sending, until a reply bounces.
+- Once 16 MB of requests are waiting to run, each connection is read 2 KB at a time. Once unread replies
+  take 144 MB, each has one request run at a time. That slows clients, but refuses nothing.
 - Only memory limits the number of groups and mounts. When it's short, `CREATE`, `JOIN`, `SLAVE` and
   `RENAME` get `ERR unavailable`, even a `RENAME` to a shorter name, and the other requests still work.
-  Buffers and a snapshot that's being written count too, so a shortage may pass by itself. Removing
-  groups and mounts makes room, with no restart.
+  Buffers and a snapshot that's being written count too, so a shortage may pass by itself.
 - A shutdown spends up to 4 seconds answering the requests that it has read, and waits longer only for
   the disk.
 - There's no sign-in, so anyone who can reach the port may do everything.
 - There's no time limit for reading a whole listing, so a client or two that read the longest ones very
-  slowly keep other long listings waiting.
+  slowly make other long listings get `ERR busy`.
 - A log whose end is lost or damaged may look whole, or like a crash's unfinished write. The server then
   starts, with or without a warning, and can issue numbers and stamps again. The other damage that was
   tried stops the server, with exit code 4.

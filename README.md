@@ -8,7 +8,9 @@ SIGTERM or Ctrl-C stops it. There's no sign-in, so listen only where agents and 
 
 **Copy the data only after a clean stop.** A log whose end is lost or damaged, as in a copy that was made while the server ran, may still open, with or without a warning. The server can then issue numbers and stamps again.
 
-The memory limit is the container's or the machine's, unless you set one, as in `STET_MEMORY=2G`. Allow 512 MB or more if groups may be very large, since the longest listing takes about 110 MB to send. A mount that's on a machine is indexed, so it takes 30 to 50% more memory than it did before `DROP`, and about twice as much if it's that machine's only one.
+The memory limit is the container's or the machine's, unless you set one, as in `STET_MEMORY=2G`. Allow 512 MB or more if groups may be very large, since the longest listing takes about 110 MB to send. A mount that's on a machine is indexed, so it takes 30 to 50% more memory than it did before `DROP`, and about twice as much if it's that machine's only one. The limit leaves out the system's memory for sockets, which a container counts, so leave room there if thousands of clients send at once.
+
+A server whose memory is full refuses to grow. Removing a third of its groups and mounts makes room, with no restart. Removing less may not.
 
 ## The protocol
 A request is one line of words. You choose the names of groups and mounts, which are 1 to 255 printable ASCII characters with no spaces. A mount's name has to be unique in the cluster, so begin it with its machine and a colon: `n1:/srv` is on `n1`, and `n10:/srv` isn't. A name that has no colon, or begins with one, is on no machine. Here's a session, with each reply to the right of its request:
@@ -49,10 +51,13 @@ A machine exists while any mount of it is a member or a slave, and a mount that'
 
 Any request may also get one of these:
 - `ERR syntax`: the line isn't a request. The connection is closed, and no later line is run.
+- `ERR busy`: its reply would list names, as a `FREE` of a group with members does, and it has waited 5 seconds for room while other clients read theirs. It wasn't run. Earlier replies are sent, the connection is closed, and no later line is run. Connect again to resend it and the lines after it.
 - `ERR unavailable`: the disk or memory is full or failing, and nothing was done.
 - `ERR in_doubt`: it may or may not have been done, as when there's no reply at all. Send it again: a repeated `CREATE` gives the group's number in `exists`, and a repeated `JOIN` or `SLAVE` changes only its machine's stamp. A `DROP` that was done gets `no_machine` or `stale` the next time. But a repeated `FREE` can end a new, empty group that has been given the same name meanwhile. A `RENAME` that was done gets `no_mount` the next time, and `TRACE` of the new name confirms it. So don't use the old name again until you know: a repeated `RENAME` would find the mount that has it now, and get `taken`, or rename that mount if the new name is no longer in use.
 
-You may send requests without waiting, and the replies come in order. Each succeeds or fails by itself, so wait for a `SLAVE`'s `OK` before you send the `FREE` that relies on it.
+You may send requests without waiting, and the replies come in order. Each succeeds or fails by itself, so wait for a `SLAVE`'s `OK` before you send the `FREE` that relies on it. In a large burst, the server may make you wait to send. If you shut down your sending side, you still get your replies, and there's no time limit for reading a listing. Once a reply can't be sent because you've gone, your later lines aren't run.
+
+**If you give up on a reply, close the connection and wait 10 seconds before you resend.** The server can't always tell that you've gone, so what you sent may still run for about 5 seconds, and would undo anything that you did meanwhile. A slow network or disk can still make a request later than that, and so can a server that's overloaded or has no connection to spare.
 
 ## Clearing a machine
 When a machine dies or reboots, its slaves go on holding numbers, and its members keep their groups from being freed. To clear it:
@@ -103,10 +108,12 @@ The proofs leave out three things:
 
 ## What's only tested
 - That each line runs the right command, and that the reply is worded and sorted correctly. These are compared with a plain model, on up to 25 groups and 80 mounts.
-- That a snapshot's rows reach the disk and come back, and that confirmed commands survive shutdowns, crashes, power failures and disk faults, and that a `DROP` or a `RENAME` is then whole or not done. Also that data from before `DROP` or `RENAME` opens, with stamps that last, that `DATA_THERE=1` refuses a missing folder, and that two servers can't share one.
+- That a snapshot's rows reach the disk and come back, and that confirmed commands survive shutdowns, crashes, power failures and disk faults, and that a `DROP` or a `RENAME` is then whole or not done. Also that data from before `DROP` or `RENAME` opens, with stamps that last, that `DATA_THERE=1` refuses a missing folder, that two servers can't share one, and that a copy made after a clean stop opens whole.
 - Agents that send every kind of command at once, across a restart. Three tests check the held counts at every step, and one of those that a mount which is being renamed has just one name. Another checks that some one order of the requests explains all the replies.
 - The rest of the event loop: the order of replies, the longest line, slow readers, how much is listed at once, both timeouts, and shutting down.
-- That groups, mounts and machines give their memory back when they're removed.
+- That a listing waits 5 seconds at most, that nothing runs after `ERR busy` or after a reply has bounced, and that clients which give up don't keep new ones out.
+- That groups, mounts and machines give their memory back when they're removed, and that removing a third makes room in a full server.
+- That bursts, unfinished lines and unread replies from many clients stay within the memory limit. The largest burst is in slow/burst.stet, which is run by hand.
 - The limits, on the built program: the largest group, renaming all of its mounts, a `DROP` of 200,000 mounts, 10,000 connections, listings that wait while other requests go on, and which requests work when memory is short.
 
 That `MOUNTS` and `DROP` take no longer in a large cluster was only measured by hand: among a million mounts, a machine of 1,000 took 1 ms to list and 2 ms to drop.

@@ -10,7 +10,7 @@ pub type Session {
   received: List<u8> = [],
   parsed: Size = 0,  // How much of that has been made into requests.
   postponed: Request? = none,
-  // Its current request's, once that's been postponed.
+  // When its current request has to stop waiting, if that has been postponed.
   pub readonly deadline: MonotonicTime? = none,
   has_input_ended: Bool = false,
   pub is_in_line: Bool = false,  // Whether it's waiting for a turn in the event loop.
