@@ -54,8 +54,8 @@
   waits behind any that are waiting already. A `DROP`, or a `FREE` that succeeds, lists none, so it never
   waits for a slow reader, and nor do other connections' other requests.
 - A listing's 5 seconds begin when its turn comes and there's no room, so each listing on a connection
-  has its own. A request that would list no names, such as a `WHO` of a number with no slaves, never gets
-  `ERR busy`.
+  has its own. A request that would list no names, such as a `WHO` of a number with no slaves, doesn't get
+  `ERR busy`, unless a failing disk keeps the server from finding that out.
 - A connection that has been reset has no more lines run, even if no reply to it has failed yet. One that
   was closed in the ordinary way looks like one that has finished sending, until a reply bounces.
 - Once 16 MB of requests are waiting to run, each connection is read 2 KB at a time. Once unread replies
