@@ -62,6 +62,13 @@ test "freed numbers are reused smallest first, even after a restart" {
   })
 }
 
+test "a repeated FREE ends a new, empty group of the same name" {
+  with_server(() => {
+    expect send("a", "CREATE w\nFREE w\nCREATE w") == "OK 1\nOK 1 0\nOK 1"
+    expect send("a", "FREE w\nJOIN w n1:/a") == "OK 1 0\nERR no_group"
+  })
+}
+
 test "a group can't be freed until its last member has left, and the refusal lists the members" {
   with_server(() => {
     expect send("a", "CREATE red\nJOIN red n2:/m\nJOIN red n1:/m") == "OK 1\nOK 1\nOK 1"
@@ -501,6 +508,18 @@ test "an operator lists a machine and drops it, and a late DROP does nothing" {
   })
 }
 
+test "a number that one DROP leaves held is released by another, after a crash" {
+  with_server(() => {
+    expect send("a", "CREATE web\nJOIN web n1:/a\nSLAVE web n2:/a") == "OK 1\nOK 1\nOK 1"
+    (first, second) = (stamp_of("a", "n1"), stamp_of("a", "n2"))
+    expect send("a", "DROP n1 {first}\nCREATE web") == "OK mounts=1 freed=1 released=0\nOK 2"
+
+    restart(:crash)
+    expect send("b", "DROP n2 {second}") == "OK mounts=1 freed=0 released=1"
+    expect send("b", "WHO 2\nCREATE logs") == "OK live group=web members=0 slaves=0\nOK 1"
+  })
+}
+
 test "mounts are listed 1,000 at a time, and a LEAVE doesn't make their stamp stale" {
   with_server(() => {
     mounts = List.filled_by(2_500, i => "n4:/{(i + 1).zero_pad(4)}")
@@ -577,6 +596,32 @@ test "a renamed mount keeps its group and its master, and its old name can be us
   })
 }
 
+test "a repeated RENAME finds the mount that has the old name now" {
+  with_server(() => {
+    expect send("a", "CREATE a\nCREATE b\nJOIN a n1:/x") == "OK 1\nOK 2\nOK 1"
+    expect send("a", "RENAME n1:/x n1:/y\nJOIN b n1:/x") == "OK shared=1 master=0\nOK 2"
+    expect send("a", "RENAME n1:/x n1:/y") == "ERR taken"
+    expect send("a", "LEAVE a n1:/y\nRENAME n1:/x n1:/y") == "OK 0\nOK shared=2 master=0"
+  })
+}
+
+test "a RENAME between two pages can leave a mount on neither, and then their stamps differ" {
+  with_server(() => {
+    mounts = List.filled_by(1_500, i => "n1:/{(i + 1).zero_pad(4)}")
+    _ = send("a", "CREATE x\n{mounts.map(mount => "JOIN x {mount}").join("\n")}")
+    lines = mounts.map(mount => "\nmount {mount} shared=1 master=0")
+    first = stamp_of("a", "n1")
+    expect send("a", "MOUNTS n1")
+      == "OK mounts=1500 stamp={first} listed=1000{lines[..1_000].join("")}"
+
+    expect send("a", "RENAME n1:/1500 n1:/0000") == "OK shared=1 master=0"
+    second = stamp_of("a", "n1")
+    expect second != first
+    expect send("a", "MOUNTS n1 n1:/1000")
+      == "OK mounts=1500 stamp={second} listed=499{lines[1_000..1_499].join("")}"
+  })
+}
+
 test "a late DROP doesn't remove a mount that has been renamed onto its machine" {
   with_server(() => {
     _ = send("a", "CREATE red\nJOIN red n1:/a\nJOIN red n2:/a\nJOIN red plain")
@@ -620,6 +665,32 @@ test "a DROP that races a RENAME onto its machine never removes the renamed moun
 
 // ## Starting
 
+test "with no arguments, the program asks for --listen" {
+  scenarios.run(main, autostart: false, () => {
+    refused = run_command("")
+    expect refused.exit_code == 2 and refused.stderr.contains("--listen")
+  })
+}
+
+const data_files: List<Text> = ["state_machine.0", "state_machine.1"]
+
+fn read_data_file(name: Str) -> List<u8> {
+  read_file_bytes("data/{name}") else panic("the data has {name}")
+}
+
+test "data that has been overwritten stops the server, and is left as it was" {
+  with_server(() => {
+    expect send("a", "CREATE web") == "OK 1"
+    send_sigterm()
+    damaged = data_files.map(name => List.filled(read_data_file(name).size, u8('x')))
+    for i, name in data_files { write_file("data/{name}", damaged[i]) }
+
+    refused = run_command("--listen 127.0.0.1:8090")
+    expect refused.exit_code == 4 and refused.stdout == ""
+    expect data_files.map(name => read_data_file(name)) == damaged
+  })
+}
+
 test "with DATA_THERE=1, a missing data folder doesn't restart the numbers from 1" {
   with_server(() => {
     expect send("a", "CREATE red") == "OK 1"
@@ -641,10 +712,7 @@ test "a copy of the data that's made after a clean stop issues no number again" 
     }
 
     send_sigterm()
-    for name in ["state_machine.0", "state_machine.1"] {
-      write_file("copy/{name}", read_file_bytes("data/{name}") else panic("the data has {name}"))
-    }
-
+    for name in data_files { write_file("copy/{name}", read_data_file(name)) }
     start(["DATA_THERE=1", "--listen", "127.0.0.1:8090", "--data", "copy"])
     expect send("b", "CREATE new") == "OK 3"
   })

@@ -1,0 +1,23 @@
+// Checks that the machine's other users can't read what the built server saves. It runs in an empty
+// folder, with the program's path in PROGRAM and a free port in PORT.
+import file_details
+import settings
+import ./driver { connect, start_server, stop_server }
+
+fn expect_mode(path: Path, expected: Int) {
+  mode = file_details.metadata(path, follow: false)?.mode else panic("{path} is missing")
+  if mode != expected { panic("{path} has mode {mode.to_radix(8, 3)}") }
+}
+
+fn main() {
+  port = settings.port("PORT") else panic("PORT isn't set")
+  _ = ProcessControl.umask(0o022)  // The server inherits this.
+  server = start_server(port)
+  var agent = connect(port)
+  agent.ask("CREATE web", "OK 1")
+  stop_server(server)
+
+  expect_mode("data", 0o700)
+  expect_mode("data/state_machine.0", 0o600)
+  expect_mode("data/state_machine.1", 0o600)
+}
