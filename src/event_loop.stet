@@ -126,7 +126,8 @@ fn Server.run_round(
 // Returns how long the loop may wait for an event.
 fn Server.time_until_work(self) -> Duration {
   if not @turns.is_empty() or (@was_busy and not @waiting.is_empty()) { return 0s }
-  deadline = @waiting.filter_map(id => @sessions.get(id)?.deadline).min() else return forever
+  deadline =
+    @waiting.filter_map(id => @sessions.get(id)?.postponed?.deadline).min() else return forever
   max(deadline - Clock.monotonic(), 0s)
 }
 
@@ -230,15 +231,16 @@ fn Server.take_turn(edit self, id: ConnectionId, measure: fn(Request) -> Size?, 
   }
 
   match session.next() {
-    :request(request) => {
+    :request(request, first_deadline) => {
       size = measure(request) else return @admit(id, request, edit batch)
       now = Clock.monotonic()
-      if size > 0 and session.is_overdue(now) {
+      deadline = first_deadline else (now + max_wait_for_room)
+      if size > 0 and now >= deadline {
         @end_session(id, protocol.busy_error, edit batch)
       } else if batch.reserve_room(id, size, others_are_waiting: not @waiting.is_empty()) {
         @admit(id, request, edit batch)
       } else {
-        session.postpone(request, deadline: now + max_wait_for_room)
+        session.postpone(request, deadline)
         @waiting.push(id)
       }
     }
