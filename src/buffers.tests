@@ -4,14 +4,15 @@ import fake_net
 import net
 import streams
 import tasks
+import ./budget { Budget }
 import ./engine { Reply, Request }
-import ./event_loop { Budget }
+import ./event_loop
 import ./protocol
 import ./queries { Slave, Usage }
 import ./terms { Name }
 
 const server_port: net.Port = 7400
-const budget: Budget = Budget { requests: 8 << 10, replies: 1 << 20 }
+const small_budget: Budget = Budget { request_bytes: 8 << 10, reply_bytes: 1 << 20 }
 const network_buffer_size = 16 << 10
 
 // `WHO n` lists n - 1 slaves here, and each line of its reply is about 300 bytes.
@@ -84,7 +85,7 @@ fn check_unread(
       }
 
       _ = tasks.sleep(10s)
-      expect Meter.total() - client_count * network_buffer_size <= 2 * budget.replies
+      expect Meter.total() - client_count * network_buffer_size <= 2 * small_budget.reply_bytes
 
       agent = net.connect("127.0.0.1", server_port)
       agent.add("WHO 1\n".repeat(100))
@@ -99,7 +100,7 @@ fn check_unread(
       listener,
       request => listing_size(request),
       requests => requests.map(request => run(request)),
-      budget,
+      small_budget,
     ),
   )
 }

@@ -79,8 +79,8 @@ pub fn listing_size(request: Request) -> Size? {
   size
 }
 
-// Whether the request may make later listings longer, which it does by one name at most.
-pub fn adds_mount(request: Request) -> Bool {
+// A request adds one name at most to any listing, whether of members, slaves, mounts or machines.
+pub fn may_lengthen_listings(request: Request) -> Bool {
   request is :execute(:join(_, _) | :slave(_, _) | :rename(_, _))
 }
 

@@ -38,7 +38,7 @@ fn try_drop(take state: State, take expected: Model, machine: Str) {
 }
 
 // The event loop measures a listing before its batch runs, and leaves room for what that may add.
-test "a listing only grows by one name, at a request that's said to add a mount" (
+test "a listing only grows by one name, at a request that's said to lengthen listings" (
   steps: List<Step>,
 ) {
   var state = State {}
@@ -47,7 +47,7 @@ test "a listing only grows by one name, at a request that's said to add a mount"
   for step in steps {
     before = listing_sizes(edit state)
     _ = reply_to(edit state, step.line())
-    growth = if protocol.parse(step.line()) is some(request) and adds_mount(request) {
+    growth = if protocol.parse(step.line()) is some(request) and may_lengthen_listings(request) {
       1
     } else {
       0

@@ -6,19 +6,18 @@
 // only holds itself up.
 //
 // The exception is a listing, which is a reply that lists mounts or machines, and can take 52 MB.
-// Its size is found before its request runs, and the request waits until there's room for it. A
-// machine that's listed counts as a mount. That wait is limited, since a client that has given up
-// looks just like one that has only finished sending.
+// Its size is found before its request runs, and the request waits until budget.stet finds room for
+// it. That wait is limited, since a client that has given up looks just like one that has only
+// finished sending.
 import conns { Conns }
 import net
 import tasks
-import server/config
 import ./backlog { Backlog }
+import ./budget { Budget, Quota }
 import ./engine { Reply, Request }
 import ./protocol
 import ./ration
 import ./session { ConnectionId, Session }
-import ./terms { max_mounts_per_number }
 
 const limits: conns.Limits = conns.Limits {
   max_unsent_bytes: backlog.buffer_size,
@@ -31,21 +30,6 @@ const max_wait_for_room = 5s
 const shutdown_timeout = 4s
 const max_batch_size = 1_024
 const max_accepts_per_round = 64
-
-// How many bytes all the connections together may hold. Tests use less.
-pub data Budget {
-  requests: Size = 16 << 20,  // Beyond this, each connection only reads a little at a time.
-  // Listings only get half of this if memory is short, which still has room for the longest. Once
-  // other replies have taken an eighth more, each session gets just one turn in a batch.
-  replies: Size = 128 << 20,
-}
-
-// A listing of up to this many mounts takes little room, and may pass others that are waiting.
-const short_listing = 100
-
-// A session that has listed this many mounts gets no more turns in that batch, so that a client
-// that doesn't read can't take all the room.
-const max_listed_per_session = 1_000
 
 type Server {
   budget: Budget,
@@ -62,10 +46,8 @@ type Server {
 
 // The work of one round.
 type Batch {
-  room: Int,              // How many more mounts its replies may list.
-  added_mounts: Int = 0,  // How much longer its requests may have made any listing.
-  // How many mounts each session that has had a turn has asked for.
-  listed: Map<ConnectionId, Int> = Map(),
+  quota: Quota,
+  had_turn: Set<ConnectionId> = Set(),
   requests: List<Request> = [],
   senders: List<ConnectionId> = [],  // Who sent each request.
   // Who to close after the replies, with a last message.
@@ -132,10 +114,15 @@ fn Server.time_until_work(self) -> Duration {
 }
 
 fn Server.handle_events(edit self, listeners: [net.ConnId], timeout: Duration) {
-  var room: Int = @budget.requests
-  for _, session in @sessions { room -= session.size() }
-  tasks.limit_waits(timeout, () => ration.wait_and_accept(edit @connections, listeners, room))
+  max_bytes = @budget.bytes_to_read(@total_input())
+  tasks.limit_waits(timeout, () => ration.wait_and_accept(edit @connections, listeners, max_bytes))
   while @connections.next() is some(event) { @handle(event) }
+}
+
+fn Server.total_input(self) -> Int {
+  var total = 0
+  for _, session in @sessions { total += session.size() }
+  total
 }
 
 fn Server.handle(edit self, take event: conns.Event<ConnectionId>) {
@@ -184,23 +171,13 @@ fn Server.total_backlog(self) -> Int {
   total
 }
 
-// Returns how many mounts the next batch may list. With no backlogs, any one listing fits.
-fn Server.room_for_listings(self, backlogged: Int) -> Int {
-  has_memory = config.has_memory_for_growth(max(@budget.replies - backlogged, 0))
-  limit = if has_memory { @budget.replies } else { @budget.replies / 2 }
-  ((limit - backlogged) / protocol.max_listed_size).clamp(0, max_mounts_per_number)
-}
-
 fn Server.take_batch(edit self, measure: fn(Request) -> Size?) -> Batch {
-  backlogged = @total_backlog()
-  is_over_budget = backlogged > @budget.replies + @budget.replies / 8
-  var batch = Batch { room: @room_for_listings(backlogged) }
+  var batch = Batch { quota: @budget.quota(@total_backlog()) }
   while @waiting.pop() is some(id) { @turns.push_front(id) }
 
   var resting = List<ConnectionId>()
   while batch.requests.size < max_batch_size and @turns.pop_front() is some(id) {
-    if batch.listed.get(id) is some(listed)
-        and (is_over_budget or listed >= max_listed_per_session) {
+    if batch.had_turn.has(id) and not batch.quota.allows_another_turn(id) {
       resting.push(id)
     } else {
       @take_turn(id, measure, edit batch)
@@ -216,13 +193,13 @@ fn Server.take_turn(edit self, id: ConnectionId, measure: fn(Request) -> Size?, 
 
   // A client that has gone may be resending these lines, so running them could undo newer ones.
   // No reply is written while a batch is taken, so it's enough to ask at its first turn.
-  if not batch.listed.has(id) {
+  if not batch.had_turn.has(id) {
     if has_gone(edit @connections, id, session.socket) {
       _ = @sessions.swap_remove(id)
       return @connections.abort(id)
     }
 
-    batch.listed[id] = 0
+    batch.had_turn.add(id)
   }
 
   if @backlogs.has(id) {
@@ -237,7 +214,7 @@ fn Server.take_turn(edit self, id: ConnectionId, measure: fn(Request) -> Size?, 
       deadline = first_deadline else (now + max_wait_for_room)
       if size > 0 and now >= deadline {
         @end_session(id, protocol.busy_error, edit batch)
-      } else if batch.reserve_room(id, size, others_are_waiting: not @waiting.is_empty()) {
+      } else if batch.quota.reserve(id, size, others_are_waiting: not @waiting.is_empty()) {
         @admit(id, request, edit batch)
       } else {
         session.postpone(request, deadline)
@@ -259,17 +236,8 @@ fn has_gone(edit connections: Conns<ConnectionId>, id: ConnectionId, socket: net
   connections.send(id, "") is :closed or Net.peek(socket) is :broken
 }
 
-// Returns false if a listing of this size has to wait. An empty one always fits as a batch begins.
-fn Batch.reserve_room(edit self, id: ConnectionId, size: Size, others_are_waiting: Bool) -> Bool {
-  largest_size = min(size + @added_mounts, max_mounts_per_number)
-  if largest_size > @room or (others_are_waiting and size > short_listing) { return false }
-  @room -= largest_size
-  @listed.get_or_insert(id, 0) += size
-  true
-}
-
 fn Server.admit(edit self, id: ConnectionId, take request: Request, edit batch: Batch) {
-  if engine.adds_mount(request) { batch.added_mounts += 1 }
+  if engine.may_lengthen_listings(request) { batch.quota.expect_added_name() }
   batch.requests.push(request)
   batch.senders.push(id)
   @turns.push_back(id)

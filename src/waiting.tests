@@ -4,8 +4,9 @@ import fake_net
 import net
 import streams
 import tasks
+import ./budget { Budget }
 import ./engine { Reply, Request }
-import ./event_loop { Budget }
+import ./event_loop
 import ./terms { Name }
 
 const server_port: net.Port = 7400
@@ -14,7 +15,7 @@ const disk_time = 20ms
 const slack = 500ms  // for the network and the disk
 
 // One huge listing that is left unread keeps a long one waiting, and leaves room for a medium one.
-const budget: Budget = Budget { replies: 1 << 20 }
+const small_budget: Budget = Budget { reply_bytes: 1 << 20 }
 
 // What a line asks for. A long or huge reply is more than the network and a write buffer hold.
 table Line | members: Size {
@@ -130,7 +131,7 @@ fn with_server<E>(work: fn() fails E) {
       listener,
       request => listing_size(request),
       requests => submit(requests),
-      budget,
+      small_budget,
     )
   })
 }
