@@ -88,9 +88,9 @@ fn Server.run_round(
   // A wait accepts one connection, and a round is slow while thousands of listings are waiting. So
   // with one wait a round, a new agent would queue for many seconds behind other clients' retries.
   for accepted in 0..max_accepts_per_round {
-    last_id = @last_id
-    @handle_events(listeners, timeout: if accepted == 0 { @time_until_work() } else { 0s })
-    if @last_id == last_id { break }
+    timeout = if accepted == 0 { @time_until_work() } else { 0s }
+    has_accepted = @handle_events(listeners, timeout)
+    if not has_accepted { break }
   }
 
   Batch { requests, senders, goodbyes, .. } = @take_batch(measure)
@@ -113,10 +113,18 @@ fn Server.time_until_work(self) -> Duration {
   max(deadline - Clock.monotonic(), 0s)
 }
 
-fn Server.handle_events(edit self, listeners: [net.ConnId], timeout: Duration) {
+// Waits for events, and returns whether any of them was a new connection.
+fn Server.handle_events(edit self, listeners: [net.ConnId], timeout: Duration) -> Bool {
   max_bytes = @budget.bytes_to_read(@total_input())
   tasks.limit_waits(timeout, () => ration.wait_and_accept(edit @connections, listeners, max_bytes))
-  while @connections.next() is some(event) { @handle(event) }
+
+  var has_accepted = false
+  while @connections.next() is some(event) {
+    if event is :accepted(_, _) { has_accepted = true }
+    @handle(event)
+  }
+
+  has_accepted
 }
 
 fn Server.total_input(self) -> Int {
@@ -177,10 +185,15 @@ fn Server.take_batch(edit self, measure: fn(Request) -> Size?) -> Batch {
 
   var resting = List<ConnectionId>()
   while batch.requests.size < max_batch_size and @turns.pop_front() is some(id) {
-    if batch.had_turn.has(id) and not batch.quota.allows_another_turn(id) {
-      resting.push(id)
-    } else {
+    // A client that has gone may be resending its lines, so running them could undo newer ones. No
+    // reply is written while a batch is taken, so it's enough to ask at its first turn.
+    is_first_turn = batch.had_turn.add(id)
+    if is_first_turn and @has_gone(id) {
+      @abort_session(id)
+    } else if is_first_turn or batch.quota.allows_another_turn(id) {
       @take_turn(id, measure, edit batch)
+    } else {
+      resting.push(id)
     }
   }
 
@@ -188,38 +201,27 @@ fn Server.take_batch(edit self, measure: fn(Request) -> Size?) -> Batch {
   batch
 }
 
+// Whether a reply to the client has failed, or would. No event says so while its connection isn't
+// being read.
+fn Server.has_gone(edit self, id: ConnectionId) -> Bool {
+  session = @sessions.get(id) else return false
+
+  // Sending nothing is how to ask `conns` whether an earlier write has failed.
+  has_failed_write = @connections.send(id, "") is :closed
+  has_failed_write or Net.peek(session.socket) is :broken
+}
+
 fn Server.take_turn(edit self, id: ConnectionId, measure: fn(Request) -> Size?, edit batch: Batch) {
   edit session = @sessions.get(id) else return  // It was closed while it was in line.
-
-  // A client that has gone may be resending these lines, so running them could undo newer ones.
-  // No reply is written while a batch is taken, so it's enough to ask at its first turn.
-  if not batch.had_turn.has(id) {
-    if has_gone(edit @connections, id, session.socket) {
-      _ = @sessions.swap_remove(id)
-      return @connections.abort(id)
-    }
-
-    batch.had_turn.add(id)
-  }
-
   if @backlogs.has(id) {
     session.is_in_line = false  // The :writable event will put it back.
     return
   }
 
   match session.next() {
-    :request(request, first_deadline) => {
-      size = measure(request) else return @admit(id, request, edit batch)
-      now = Clock.monotonic()
-      deadline = first_deadline else (now + max_wait_for_room)
-      if size > 0 and now >= deadline {
-        @end_session(id, protocol.busy_error, edit batch)
-      } else if batch.quota.reserve(id, size, others_are_waiting: not @waiting.is_empty()) {
-        @admit(id, request, edit batch)
-      } else {
-        session.postpone(request, deadline)
-        @waiting.push(id)
-      }
+    :request(request, deadline) => match measure(request) {
+      some(names) => @offer_listing(id, request, names, deadline, edit batch)
+      none => @admit(id, request, edit batch)
     }
     :incomplete => {
       session.is_in_line = false
@@ -231,9 +233,27 @@ fn Server.take_turn(edit self, id: ConnectionId, measure: fn(Request) -> Size?, 
   }
 }
 
-// Whether a reply has failed, or would. No event says so while the connection isn't being read.
-fn has_gone(edit connections: Conns<ConnectionId>, id: ConnectionId, socket: net.ConnId) -> Bool {
-  connections.send(id, "") is :closed or Net.peek(socket) is :broken
+// Admits a listing of this many names if there's room. Otherwise it waits until its deadline, which
+// is set the first time.
+fn Server.offer_listing(
+  edit self,
+  id: ConnectionId,
+  take request: Request,
+  names: Size,
+  earlier_deadline: MonotonicTime?,
+  edit batch: Batch,
+) {
+  now = Clock.monotonic()
+  deadline = earlier_deadline else (now + max_wait_for_room)
+  if names > 0 and now >= deadline {
+    @end_session(id, protocol.busy_error, edit batch)
+  } else if batch.quota.reserve(id, names, others_are_waiting: not @waiting.is_empty()) {
+    @admit(id, request, edit batch)
+  } else {
+    edit session = @sessions.get(id) else panic("only a session can have a turn")
+    session.postpone(request, deadline)
+    @waiting.push(id)
+  }
 }
 
 fn Server.admit(edit self, id: ConnectionId, take request: Request, edit batch: Batch) {
@@ -247,6 +267,11 @@ fn Server.end_session(edit self, id: ConnectionId, goodbye: Str, edit batch: Bat
   _ = @sessions.swap_remove(id)
   @connections.pause(id, false)  // What it still sends is dropped, so that it gets to read.
   batch.goodbyes.push((id, goodbye))
+}
+
+fn Server.abort_session(edit self, id: ConnectionId) {
+  _ = @sessions.swap_remove(id)
+  @connections.abort(id)
 }
 
 // ## Replying
