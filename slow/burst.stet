@@ -1,11 +1,12 @@
 // Has as many agents as the built server allows each send 600 JOINs without waiting. It takes over
 // a minute, so the gate doesn't run it. After `stet build`, run it in an empty folder, with the
 // program's path in PROGRAM and a free port in PORT.
-import settings
-import ../test/driver { connect, expect_peak_within, max_connections, start_server, stop_server }
+import ../test/driver {
+  connect, expect_peak_within, given_port, max_connections, start_server, stop_server,
+}
 
 fn main() {
-  port = settings.port("PORT") else panic("PORT isn't set")
+  port = given_port()
   server = start_server(port, memory_limit: "512M")
   var operator = connect(port)
   operator.ask("CREATE web", "OK 1")

@@ -1,8 +1,12 @@
 // Starts the built server on snapshots whose rows contradict each other. It stops by a panic, which
-// a simulation can't play. This runs in an empty folder, with the program's path in PROGRAM.
+// a simulation can't play.
 import bytes { Bytes }
 import exec
+import net
 import server/state_machine
+import ./driver { server_command, start_server, stop_server }
+
+const any_port: net.Port = 0
 
 // This has the layout of SnapshotRow in src/snapshot.stet.
 type ForgedRow =
@@ -72,23 +76,15 @@ const contradictions: List<ForgedRow> = [
   :last_stamp(6),         // a stamp that would be issued again
 ]
 
-fn server_on(folder: Path) -> exec.Command {
-  program = Env.get("PROGRAM") else panic("PROGRAM isn't set")
-  exec.any_program(program, ["--listen", "127.0.0.1:0", "--data", "{folder}"])
-}
-
 // This shows that it's the added row that stops the server, and not the way that it's forged.
 fn check_sound_snapshot() {
   save_snapshot("sound", sound_rows)
-  :started(server) = exec.start(server_on("sound"), exec.Start { output: :pipe, error: :inherit })
-    else panic("the server didn't start")
-  if Exec.stream(server, :output)?.next() is none { panic("a sound snapshot wasn't loaded") }
-  if exec.stop(server, :term, 60s) is not :exited(0) { panic("the server didn't stop cleanly") }
+  stop_server(start_server(any_port, folder: "sound"))
 }
 
 fn check_contradiction(folder: Path, row: ForgedRow) {
   save_snapshot(folder, sound_rows + [row])
-  result = exec.run(server_on(folder), timeout: 30s) catch e { e.result }
+  result = exec.run(server_command(any_port, folder), timeout: 30s) catch e { e.result }
   if not result.unchecked_output.is_empty() { panic("the server listened in spite of {row}") }
   if result.status is not :exited(101)
       or not result.error.contains("rows don't contradict each other") {

@@ -1,10 +1,9 @@
-// However its clients send, the built server mustn't keep a large buffer for each of them. This
-// runs in an empty folder, with the program's path in PROGRAM and a free port in PORT.
+// However its clients send, the built server mustn't keep a large buffer for each of them.
 import io
 import net
-import settings
 import ./driver {
-  Client, connect, expect_peak_within, skip_without_enough_files, start_server, stop_server,
+  Client, connect, expect_peak_within, given_port, long_name, skip_without_enough_files,
+  start_server, stop_server,
 }
 
 // The server would take 190 MB if it kept 64 KB for each.
@@ -20,8 +19,6 @@ table Ending   | text: Str {
   long_listing | "FREE web\n"
 }
 
-fn mount(index: Int) -> Text { index.zero_pad(255) }
-
 fn read_replies(edit agent: Client, ending: Ending) {
   for _ in 0..line_count { agent.expect_line("OK 1") }
   if ending is :long_listing {
@@ -35,9 +32,9 @@ fn check(port: net.Port, pace: Pace, ending: Ending) {
   server = start_server(port, memory_limit: "128M")
   var agents = List.filled_by(agent_count, _ => connect(port))
   agents[0].ask("CREATE web", "OK 1")
-  for i in 0..200 { agents[0].ask("JOIN web {mount(i)}", "OK 1") }
+  for i in 0..200 { agents[0].ask("JOIN web {long_name(i)}", "OK 1") }
 
-  lines = List.filled_by(line_count, i => "{"JOIN web {mount(i)}".pad_end(950)}\n").join("")
+  lines = List.filled_by(line_count, i => "{"JOIN web {long_name(i)}".pad_end(950)}\n").join("")
   for edit agent in agents {
     agent.socket.add(lines + ending.text)
     if pace is :one_by_one { read_replies(edit agent, ending) }
@@ -56,7 +53,7 @@ fn check(port: net.Port, pace: Pace, ending: Ending) {
 fn main() {
   if skip_without_enough_files() { return }
 
-  port = settings.port("PORT") else panic("PORT isn't set")
+  port = given_port()
   for pace in Pace.all {
     for ending in Ending.all { check(port, pace, ending) }
   }

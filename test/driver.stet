@@ -1,4 +1,5 @@
-// Starts the built server and talks to it, for the scripts in this folder.
+// Starts the built server and talks to it, for the scripts in this folder. Each of those runs in an
+// empty folder, with the program's path in PROGRAM and a free port in PORT.
 import exec
 import io
 import net
@@ -8,6 +9,11 @@ import streams
 pub const max_connections = 10_000
 pub const max_mounts = 100_000
 pub const max_name_size = 255
+
+// How many requests a client sends before it reads their replies.
+pub const chunk_size = 1_000
+
+pub fn given_port() -> net.Port { settings.port("PORT") else panic("PORT isn't set") }
 
 pub data Client { socket: net.Conn, lines: streams.LineReader = streams.LineReader.new(1_024) }
 
@@ -34,6 +40,23 @@ pub fn Client.ask(edit self, request: Str, expected: Str) {
   @expect_line(expected)
 }
 
+// Sends the requests a chunk at a time, and passes each one's index and reply to `is_right`.
+pub fn Client.ask_all(edit self, requests: [Text], is_right: fn(Int, Str) -> Bool) {
+  for first in 0..requests.size by chunk_size {
+    chunk = requests[first..].first_items(chunk_size)
+    @socket.add("{chunk.join("\n")}\n")
+    for i, request in chunk {
+      reply = @read_line()
+      if not is_right(first + i, reply) { panic("{request} got {reply}") }
+    }
+  }
+}
+
+// Sends a request for each index below `count`. They all have to get the same reply.
+pub fn Client.ask_for_each(edit self, count: Size, request: fn(Int) -> Text, expected: Str) {
+  @ask_all(List.filled_by(count, i => request(i)), (_, reply) => reply == expected)
+}
+
 // Every mount's name sorts before the last word, so this lists none.
 pub fn Client.stamp_of(edit self, machine: Str, mount_count: Int) -> Text {
   @socket.add("MOUNTS {machine} {machine};\n")
@@ -49,13 +72,7 @@ pub fn long_name(index: Int) -> Text { index.zero_pad(max_name_size) }
 pub fn fill_group(port: net.Port, group: Str) {
   var agent = connect(port)
   for command in ["JOIN", "SLAVE"] {
-    for first in 0..max_mounts by 1_000 {
-      agent.socket.add(
-        List.filled_by(1_000, i => "{command} {group} {long_name(first + i)}\n").join("")
-      )
-      for _ in 0..1_000 { agent.expect_line("OK 1") }
-    }
-
+    agent.ask_for_each(max_mounts, i => "{command} {group} {long_name(i)}", "OK 1")
     agent.ask("{command} {group} one-too-many", "ERR full")
     agent.ask("{command} {group} {long_name(0)}", "OK 1")
   }
@@ -73,9 +90,22 @@ pub fn skip_without_enough_files() -> Bool {
   true
 }
 
-pub fn start_server(port: net.Port, memory_limit: Literal = "4G") -> exec.Child {
+// With no folder, the server uses its default, which is data.
+pub fn server_command(port: net.Port, folder: Path? = none) -> exec.Command {
   program = Env.get("PROGRAM") else panic("PROGRAM isn't set")
-  command = exec.any_program(program, ["--listen", "127.0.0.1:{port}"])
+  match folder {
+    some(path) => exec.any_program(program, ["--listen", "127.0.0.1:{port}", "--data", "{path}"])
+    none => exec.any_program(program, ["--listen", "127.0.0.1:{port}"])
+  }
+}
+
+// Returns once the server is listening.
+pub fn start_server(
+  port: net.Port,
+  memory_limit: Literal = "4G",
+  folder: Path? = none,
+) -> exec.Child {
+  command = server_command(port, folder)
   memory = exec.EnvVar { name: "STET_MEMORY", value: "{memory_limit}" }
   options = exec.Start { output: :pipe, error: :inherit, settings: [memory] }
   :started(server) = exec.start(command, options) else panic("the server didn't start")
@@ -89,6 +119,8 @@ pub fn expect_peak_within(server: exec.Child, max_megabytes: Int) {
   kilobytes = status.cut_text("VmHWM:").1?.words().first()?.to_int() else panic("there's no peak")
   if kilobytes > max_megabytes << 10 { panic("the server took {kilobytes >> 10} MB") }
 }
+
+pub fn kill_server(server: exec.Child) { _ = exec.stop(server, :kill, 10s) }
 
 pub fn stop_server(server: exec.Child) {
   if exec.stop(server, :term, 60s) is not :exited(0) { panic("the server didn't stop cleanly") }

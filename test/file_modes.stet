@@ -1,8 +1,6 @@
-// Checks that the machine's other users can't read what the built server saves. It runs in an empty
-// folder, with the program's path in PROGRAM and a free port in PORT.
+// Checks that the machine's other users can't read what the built server saves.
 import file_details
-import settings
-import ./driver { connect, start_server, stop_server }
+import ./driver { connect, given_port, start_server, stop_server }
 
 fn expect_mode(path: Path, expected: Int) {
   mode = file_details.metadata(path, follow: false)?.mode else panic("{path} is missing")
@@ -10,7 +8,7 @@ fn expect_mode(path: Path, expected: Int) {
 }
 
 fn main() {
-  port = settings.port("PORT") else panic("PORT isn't set")
+  port = given_port()
   _ = ProcessControl.umask(0o022)  // The server inherits this.
   server = start_server(port)
   var agent = connect(port)

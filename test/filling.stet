@@ -1,8 +1,6 @@
 // Fills the built server and empties it, for the scripts in this folder.
 import tasks
-import ./driver { Client }
-
-const chunk_size = 1_000
+import ./driver { Client, chunk_size }
 
 // Adds parts, numbered from 1, until they keep being refused. Returns those that were added whole.
 pub fn fill(edit agent: Client, additions: fn(Int) -> List<Text>) -> List<Int> {
@@ -22,18 +20,6 @@ pub fn fill(edit agent: Client, additions: fn(Int) -> List<Text>) -> List<Int> {
   }
 
   added
-}
-
-// Sends each line, and passes its index and its reply to `is_right`.
-pub fn ask_all(edit agent: Client, lines: [Text], is_right: fn(Int, Str) -> Bool) {
-  for first in 0..lines.size by chunk_size {
-    chunk = lines[first..].first_items(chunk_size)
-    agent.socket.add("{chunk.join("\n")}\n")
-    for i, line in chunk {
-      reply = agent.read_line()
-      if not is_right(first + i, reply) { panic("{line} got {reply}") }
-    }
-  }
 }
 
 pub fn ask_until_there_is_room(edit agent: Client, request: Str) -> Text {

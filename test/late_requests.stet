@@ -1,10 +1,9 @@
 // Tries the built server on clients that give up, while slow readers leave no room for the longest
-// listing. It runs in an empty folder, with the program's path in PROGRAM and a free port in PORT.
+// listing.
 import net
-import settings
 import tasks
 import ./driver {
-  Client, connect, fill_group, long_name, max_connections, max_mounts, max_name_size,
+  Client, connect, fill_group, given_port, long_name, max_connections, max_mounts, max_name_size,
   skip_without_enough_files, start_server, stop_server,
 }
 
@@ -74,7 +73,7 @@ fn check_retries(port: net.Port) {
 fn main() {
   if skip_without_enough_files() { return }
 
-  port = settings.port("PORT") else panic("PORT isn't set")
+  port = given_port()
   server = start_server(port)
   var agent = connect(port), half_closed = connect(port)
   agent.ask("CREATE {group}", "OK 1")

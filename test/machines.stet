@@ -1,11 +1,10 @@
-// Tries the built server on a very large machine, and on the memory that machines take. It runs in
-// an empty folder, with the program's path in PROGRAM and a free port in PORT.
-import exec
+// Tries the built server on a very large machine, and on the memory that machines take.
 import io
 import net
-import settings
 import tasks
-import ./driver { connect, max_mounts, max_name_size, start_server, stop_server }
+import ./driver {
+  connect, given_port, kill_server, max_mounts, max_name_size, start_server, stop_server,
+}
 
 // If each machine's index kept the room that it had for 41 mounts, the server would be full by the
 // 6,000th.
@@ -31,17 +30,17 @@ fn check_large_drop(port: net.Port) {
   var agent = connect(port)
   for (command, group, number) in [("JOIN", "y", 1), ("SLAVE", "z", 2)] {
     agent.ask("CREATE {group}", "OK {number}")
-    for first in 0..max_mounts by 1_000 {
-      mounts = List.filled_by(1_000, i => "n5:{group}{(first + i).zero_pad(max_name_size - 4)}")
-      agent.socket.add(mounts.map(mount => "{command} {group} {mount}\n").join(""))
-      for _ in 0..1_000 { agent.expect_line("OK {number}") }
-    }
+    agent.ask_for_each(
+      max_mounts,
+      i => "{command} {group} n5:{group}{i.zero_pad(max_name_size - 4)}",
+      "OK {number}",
+    )
   }
 
   stamp = agent.stamp_of("n5", 2 * max_mounts)
   agent.socket.add("DROP n5 {stamp}\n")
   _ = tasks.sleep(20ms)
-  _ = exec.stop(first_run, :kill, 10s)
+  kill_server(first_run)
 
   // The mounts take nearly all of this, so there's no room for a copy of their names.
   after_kill = start_server(port, memory_limit: "220M")
@@ -62,7 +61,7 @@ fn check_large_drop(port: net.Port) {
 }
 
 fn main() {
-  port = settings.port("PORT") else panic("PORT isn't set")
+  port = given_port()
   check_machines_that_shrink(port)
   check_large_drop(port)
 }

@@ -1,10 +1,8 @@
-// Fills the built server, and removes a third of what it holds, which has to make room. It runs in
-// an empty folder, with the program's path in PROGRAM and a free port in PORT.
+// Fills the built server, and removes a third of what it holds, which has to make room.
 import io
 import net
-import settings
-import ./driver { connect, start_server, stop_server }
-import ./filling { ask_all, ask_until_there_is_room, every_third, fill }
+import ./driver { connect, given_port, start_server, stop_server }
+import ./filling { ask_until_there_is_room, every_third, fill }
 
 // A way to use memory, with the lines that add its i'th part and those that take that away again.
 // The names are short, since long ones give their own memory back.
@@ -52,22 +50,18 @@ fn check_load(port: net.Port, load: Load, third: Third, memory_limit: Literal) {
   for i in 0..hub_count { agent.ask("CREATE hub{i}", "OK {i + 1}") }
   parts = fill(edit agent, i => load.additions(i))
   removed = third.of(parts)
-  ask_all(
-    edit agent,
-    removed.flat_map(i => load.removals(i)),
-    (_, reply) => reply.starts_with("OK"),
-  )
+  agent.ask_all(removed.flat_map(i => load.removals(i)), (_, reply) => reply.starts_with("OK"))
 
   _ = ask_until_there_is_room(edit agent, "CREATE new")
   additions = removed[..parts.size / 20].flat_map(i => load.additions(i))
-  ask_all(edit agent, additions, (_, reply) => reply.starts_with("OK"))
+  agent.ask_all(additions, (_, reply) => reply.starts_with("OK"))
   Net.close(agent.socket)
   stop_server(server)
   io.remove_tree("data")
 }
 
 fn main() {
-  port = settings.port("PORT") else panic("PORT isn't set")
+  port = given_port()
 
   // A server is often full because a table has just doubled, as the groups' do at 28M. At 26M
   // that takes so much that the command is undone.

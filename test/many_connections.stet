@@ -1,11 +1,10 @@
-// Opens as many connections as the built server serves at once, and then one more. This runs in an
-// empty folder, with the program's path in PROGRAM and a free port in PORT.
-import exec
+// Opens as many connections as the built server serves at once, and then one more.
 import net
-import settings
 import streams
 import tasks
-import ./driver { max_connections, skip_without_enough_files }
+import ./driver {
+  given_port, max_connections, skip_without_enough_files, start_server, stop_server,
+}
 
 fn has_reply(socket: net.Conn, timeout: Duration) -> Bool {
   var lines = streams.LineReader.new(1_024)
@@ -22,12 +21,8 @@ fn connect_and_ask(port: net.Port) -> net.Conn {
 fn main() {
   if skip_without_enough_files() { return }
 
-  port = settings.port("PORT") else panic("PORT isn't set")
-  program = Env.get("PROGRAM") else panic("PROGRAM isn't set")
-  command = exec.any_program(program, ["--listen", "127.0.0.1:{port}"])
-  :started(server) = exec.start(command, exec.Start { output: :pipe, error: :inherit })
-    else panic("the server didn't start")
-  if Exec.stream(server, :output)?.next() is none { panic("the server didn't start") }
+  port = given_port()
+  server = start_server(port)
 
   var sockets = List<net.Conn>()
   while sockets.size < max_connections {
@@ -42,5 +37,5 @@ fn main() {
   if not has_reply(extra, 30s) { panic("a connection that waited wasn't served") }
 
   sockets.clear()
-  if exec.stop(server, :term, 60s) is not :exited(0) { panic("the server didn't stop cleanly") }
+  stop_server(server)
 }

@@ -1,13 +1,11 @@
 // Tries the built server on what a simulation can't show: real sockets, many agents, and the
-// largest group that the limits allow. It runs in an empty folder, with the program's path in
-// PROGRAM and a free port in PORT.
-import exec
+// largest group that the limits allow.
 import io
 import net
-import settings
 import tasks
 import ./driver {
-  Client, connect, fill_group, long_name, max_mounts, max_name_size, start_server, stop_server,
+  Client, connect, fill_group, given_port, kill_server, long_name, max_mounts, max_name_size,
+  start_server, stop_server,
 }
 
 const agent_count = 200
@@ -180,15 +178,9 @@ fn check_groups_that_shrink(port: net.Port) {
   for number in 1..=12 {
     agent.ask("CREATE g{number}", "OK {number}")
     agent.ask("JOIN g{number} stays-{number}", "OK {number}")
-    for first in 0..50_000 by 1_000 {
-      agent.socket.add(List.filled_by(1_000, i => "JOIN g{number} m{first + i}\n").join(""))
-      for _ in 0..1_000 { agent.expect_line("OK {number}") }
-    }
-
-    for first in 0..50_000 by 1_000 {
-      agent.socket.add(List.filled_by(1_000, i => "LEAVE g{number} m{first + i}\n").join(""))
-      for i in 0..1_000 { agent.expect_line("OK {50_000 - first - i}") }
-    }
+    agent.ask_for_each(50_000, i => "JOIN g{number} m{i}", "OK {number}")
+    leaves = List.filled_by(50_000, i => "LEAVE g{number} m{i}")
+    agent.ask_all(leaves, (i, reply) => reply == "OK {50_000 - i}")
   }
 
   stop_server(server)
@@ -196,7 +188,7 @@ fn check_groups_that_shrink(port: net.Port) {
 }
 
 fn main() {
-  port = settings.port("PORT") else panic("PORT isn't set")
+  port = given_port()
   check_groups_that_shrink(port)
 
   group = "g".repeat(max_name_size)
@@ -206,7 +198,7 @@ fn main() {
   agent.ask("CREATE {group}", "OK 1")
   check_many_agents(port)
   fill_group(port, group)
-  _ = exec.stop(first_run, :kill, 10s)
+  kill_server(first_run)
 
   after_kill = start_server(port)
   check_listings(port, group, 8)
