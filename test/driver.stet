@@ -68,16 +68,6 @@ pub fn Client.stamp_of(edit self, machine: Str, mount_count: Int) -> Text {
 // The names sort in the order of their indexes.
 pub fn long_name(index: Int) -> Text { index.zero_pad(max_name_size) }
 
-// Makes as many mounts as the limits allow both members and slaves of the group with number 1.
-pub fn fill_group(port: net.Port, group: Str) {
-  var agent = connect(port)
-  for command in ["JOIN", "SLAVE"] {
-    agent.ask_for_each(max_mounts, i => "{command} {group} {long_name(i)}", "OK 1")
-    agent.ask("{command} {group} one-too-many", "ERR full")
-    agent.ask("{command} {group} {long_name(0)}", "OK 1")
-  }
-}
-
 // Returns true, and marks the script as skipped, if this machine can't open that many connections.
 pub fn skip_without_enough_files() -> Bool {
   limit = exec.output(exec.any_program("sh", ["-c", "ulimit -Hn"])).trim()

@@ -3,17 +3,15 @@
 import net
 import tasks
 import ./driver {
-  Client, connect, fill_group, given_port, long_name, max_connections, max_mounts, max_name_size,
-  skip_without_enough_files, start_server, stop_server,
+  Client, connect, given_port, max_connections, skip_without_enough_files, start_server,
+  stop_server,
 }
-
-const group: Text = "g".repeat(max_name_size)
-const listing_head: Text = "OK live group={group} members={max_mounts} slaves={max_mounts}"
+import ./full_group { create_full_group, expect_slaves, slaves_head }
 
 // Runs `work` while two operators each read the longest listing at 128 KB a second.
 fn with_slow_readers<E>(port: net.Port, work: fn() fails E) {
   var readers = List.filled_by(2, _ => connect(port))
-  for edit reader in readers { reader.ask("WHO 1", listing_head) }
+  for edit reader in readers { reader.ask("WHO 1", slaves_head) }
   tasks.cancel_when(work, () => read_slowly(readers))
 }
 
@@ -76,8 +74,7 @@ fn main() {
   port = given_port()
   server = start_server(port)
   var agent = connect(port), half_closed = connect(port)
-  agent.ask("CREATE {group}", "OK 1")
-  fill_group(port, group)
+  create_full_group(port)
   agent.ask("CREATE web", "OK 2")
   agent.ask("SLAVE web n2:/a", "OK 2")
 
@@ -91,11 +88,8 @@ fn main() {
     _ = tasks.sleep(2s)
   })
 
-  half_closed.expect_line(listing_head)
-  for i in 0..max_mounts {
-    half_closed.expect_line("slave {long_name(i)} group={group}")
-  }
-
+  half_closed.expect_line(slaves_head)
+  expect_slaves(edit half_closed)
   half_closed.expect_line("OK shared=0 master=3")
   half_closed.expect_end()
   agent.ask("CREATE new", "OK 5")
