@@ -203,7 +203,8 @@ fn serve_cluster(listener: net.Conn) {
   )
 }
 
-// Shuts down once while the agents are busy, and starts again. restarts.tests has the disk too.
+// Shuts down once while the agents are busy, and starts again. end_to_end/restarts.tests has the
+// disk too.
 fn serve_with_restart(listener: net.Conn) {
   tasks.cancel_when(
     () => serve_cluster(listener),

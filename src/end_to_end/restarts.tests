@@ -1,17 +1,33 @@
-// Several agents act at once on the real main, while it's stopped and started under them.
+// Agents act while the server is stopped and started. Their replies are compared with the model.
 import concurrency_check { Timing }
 import sim
 import tasks
-import server/scenarios {
-  close, kill, power_loss, send_sigterm, set_disk_fault, start, wait, write_bytes,
-}
-import ./main
-import ./model { Model, Step }
+import server/scenarios { close, set_disk_fault, wait, write_bytes }
+import ../model { Model, Step }
+import ./helpers { Stop, all_findings, restart, send, with_server }
 
 with scenarios
 
+type Lifetimes = List<(List<Step>, Stop)> where it.size <= 4
+
+test "the server agrees with the model across restarts" (lifetimes: Lifetimes) {
+  with_server(() => {
+    var expected = Model.new()
+    for index, (steps, stop) in lifetimes {
+      if not steps.is_empty() {
+        replies = send("agent-{index}", steps.map(step => step.line()).join("\n"))
+        expect replies == steps.map(step => expected.apply(step.line())).join("\n")
+      }
+
+      restart(stop)
+      expect all_findings("operator-{index}") == expected.all_findings().join("\n")
+    }
+  })
+}
+
+// ## Several agents at once
+
 type Exchange = concurrency_check.Call<Text, Text>
-type Stop = shutdown | crash | power_failure
 type Steps = List<Step> where it.size <= 4
 
 // Returns none if there's no reply. The agent's next request is then on a new connection.
@@ -52,16 +68,6 @@ fn run_operator() -> List<Exchange> {
 
 fn doubts(exchanges: [Exchange]) -> Int { exchanges.count(each => each.result is none) }
 
-fn restart(stop: Stop) {
-  match stop {
-    :shutdown => send_sigterm()
-    :crash => kill()
-    :power_failure => power_loss()
-  }
-
-  start([])
-}
-
 // Between them, these race a JOIN, a LEAVE, a SLAVE and an UNSLAVE against a FREE and a CREATE.
 const openings: List<List<Text>> = [
   ["JOIN red n1:/a", "SLAVE green n1:/a", "LEAVE red n1:/a", "FREE red"],
@@ -76,7 +82,7 @@ test "agents that act at once across a restart get replies that one order of req
   has_operator: Bool,
   stop: Stop,
 ) {
-  scenarios.run(main.main, settings: ["--listen", "127.0.0.1:8090"], () => {
+  with_server(() => {
     setup =
       run_agent("setup", ["CREATE red", "CREATE green", "JOIN green n1:/b", "SLAVE red n10:/a"])
     set_disk_fault(:slow(30ms))  // The restart then often finds a command that's being saved.
