@@ -4,12 +4,11 @@ import fake_net
 import net
 import streams
 import tasks
-import ./budget { Budget }
-import ./engine { Reply, Request }
-import ./event_loop
-import ./terms { Name }
+import ../budget { Budget }
+import ../engine { Reply, Request }
+import ../terms { Name }
+import ./harness { connect, with_loop }
 
-const server_port: net.Port = 7400
 const max_wait = 5s
 const disk_time = 20ms
 const slack = 500ms  // for the network and the disk
@@ -125,19 +124,13 @@ fn hang_up(socket: net.Conn) {
 }
 
 fn with_server<E>(work: fn() fails E) {
-  listener = net.listen("127.0.0.1", server_port)
-  tasks.cancel_when(work, () => with Net = WithResets {} {
-    event_loop.serve(
-      listener,
-      request => listing_size(request),
-      requests => submit(requests),
-      small_budget,
-    )
-  })
+  with Net = WithResets {} {
+    with_loop(request => listing_size(request), requests => submit(requests), small_budget, work)
+  }
 }
 
 fn send(client: Str, lines: [Line]) -> net.Conn {
-  socket = net.connect("127.0.0.1", server_port)
+  socket = connect()
   socket.add(lines.map(line => line.request(client)).join(""))
   socket
 }

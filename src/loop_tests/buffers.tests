@@ -1,17 +1,15 @@
 // Many clients send without reading. They use the real event loop, with a small budget and a
 // stand-in for the engine that counts the bytes of its replies.
 import fake_net
-import net
 import streams
 import tasks
-import ./budget { Budget }
-import ./engine { Reply, Request }
-import ./event_loop
-import ./protocol
-import ./queries { Slave, Usage }
-import ./terms { Name }
+import ../budget { Budget }
+import ../engine { Reply, Request }
+import ../protocol
+import ../queries { Slave, Usage }
+import ../terms { Name }
+import ./harness { connect, with_loop }
 
-const server_port: net.Port = 7400
 const small_budget: Budget = Budget { request_bytes: 8 << 10, reply_bytes: 1 << 20 }
 const network_buffer_size = 16 << 10
 
@@ -73,11 +71,13 @@ fn check_unread(
   finish_sending: Bool,
 ) {
   Network.set_faults(fake_net.Faults { ..fake_net.no_faults, buffer_bytes: network_buffer_size })
-  listener = net.listen("127.0.0.1", server_port)
-  tasks.cancel_when(
+  with_loop(
+    request => listing_size(request),
+    requests => requests.map(request => run(request)),
+    small_budget,
     () => {
       requests = "WHO {listing.slaves + 1}\n".repeat(line_count.ceil_div(listing.slaves + 1))
-      clients = List.filled_by(client_count, _ => net.connect("127.0.0.1", server_port))
+      clients = List.filled_by(client_count, _ => connect())
       for client in clients {
         client.add(requests)
         if finish_sending { Net.shutdown(client) }
@@ -87,7 +87,7 @@ fn check_unread(
       _ = tasks.sleep(10s)
       expect Meter.total() - client_count * network_buffer_size <= 2 * small_budget.reply_bytes
 
-      agent = net.connect("127.0.0.1", server_port)
+      agent = connect()
       agent.add("WHO 1\n".repeat(100))
       var lines = streams.LineReader.new(1_024)
       tasks.limit_waits(1s, () => {
@@ -96,11 +96,5 @@ fn check_unread(
         }
       })
     },
-    () => event_loop.serve(
-      listener,
-      request => listing_size(request),
-      requests => requests.map(request => run(request)),
-      small_budget,
-    ),
   )
 }
