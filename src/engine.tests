@@ -61,6 +61,8 @@ fn listing_sizes(edit state: State) -> List<Size> {
   model.all_queries().map(line => reply_to(edit state, line).count("\n"))
 }
 
+// ## Long runs
+
 // These begin the names of mounts. The last two are on no machine, and the first two sort one way
 // as machines and the other way in their mounts' names.
 const prefixes: List<Text> = ["n1:", "n10:", "n1:n2:", "n2:", "n3:", ":n1:", "n1"]
@@ -85,6 +87,11 @@ fn random_line(edit rng: random.Rng) -> Text {
   }
 }
 
+fn random_rename(edit rng: random.Rng) -> Text {
+  (from, to) = (rng.below(40), rng.below(40))
+  "RENAME {random_mount(edit rng, from)} {random_mount(edit rng, to)}"
+}
+
 fn random_machine(edit rng: random.Rng) -> Text { "n{[0, 1, 2, 3, 10][rng.below(5)]}" }
 
 fn random_listing(edit rng: random.Rng) -> Text {
@@ -97,77 +104,75 @@ fn random_listing(edit rng: random.Rng) -> Text {
   }
 }
 
-test "long runs with many groups and mounts agree with the model, across snapshots" {
-  var rng = random.new(each(1..=4)), state = State {}, expected = Model.new()
-  var held_numbers = 0
-  for _ in 0..10 {
-    for _ in 0..150 {
-      for line in [random_line(edit rng), random_listing(edit rng)] {
-        expect reply_to(edit state, line) == expected.apply(line)
-      }
-    }
+// A state and the model, which are given the same lines.
+type LongRun { rng: random.Rng, state: State = State {}, expected: Model = Model.new() }
 
-    state = through_snapshot(state)
-    for number in 1..=110 {  // The 25 groups and 80 mounts can't use more.
-      reply = reply_to(edit state, "WHO {number}")
-      expect reply == expected.apply("WHO {number}")
-      if reply.starts_with("OK held") { held_numbers += 1 }
-    }
+// A test that calls this runs once for each seed.
+fn LongRun.new() -> LongRun { LongRun { rng: random.new(each(1..=4)) } }
+
+// Returns the reply, which has to be the model's.
+fn LongRun.check(edit self, line: Str) -> Text {
+  reply = reply_to(edit @state, line)
+  expect reply == @expected.apply(line)
+  reply
+}
+
+fn LongRun.check_command_and_listing(edit self) {
+  for line in [random_line(edit @rng), random_listing(edit @rng)] { _ = @check(line) }
+}
+
+// The 25 groups and 80 mounts can't use more numbers than these.
+fn LongRun.check_every_number(edit self) -> List<Text> {
+  List.filled_by(110, i => @check("WHO {i + 1}"))
+}
+
+fn LongRun.restart(edit self) { @state = through_snapshot(@state) }
+
+test "long runs with many groups and mounts agree with the model, across snapshots" {
+  var trial = LongRun.new(), held_numbers = 0
+  for _ in 0..10 {
+    for _ in 0..150 { trial.check_command_and_listing() }
+    trial.restart()
+    held_numbers += trial.check_every_number().count(reply => reply.starts_with("OK held"))
   }
 
   expect held_numbers > 50  // The run isn't so busy, or so quiet, that few numbers are held.
 }
 
 test "long runs in which machines are dropped agree with the model, across snapshots" {
-  var rng = random.new(each(1..=4)), state = State {}, expected = Model.new()
-  var outcomes = Set<Text>()
+  var trial = LongRun.new(), outcomes = Set<Text>()
   for _ in 0..30 {
-    for _ in 0..50 {
-      line = random_line(edit rng)
-      expect reply_to(edit state, line) == expected.apply(line)
-    }
-
-    state = through_snapshot(state)
-    machine = random_machine(edit rng)
-    stamp = expected.stamp_of(machine) else 1
+    for _ in 0..50 { _ = trial.check(random_line(edit trial.rng)) }
+    trial.restart()
+    machine = random_machine(edit trial.rng)
+    stamp = trial.expected.stamp_of(machine) else 1
     for line in ["DROP {machine} {stamp + 1}", "DROP {machine} {stamp}", "MACHINES"] {
-      reply = reply_to(edit state, line)
-      expect reply == expected.apply(line)
-      if reply.cut_text(" freed=").1 is some(counts) { outcomes.add(counts) }
+      if trial.check(line).cut_text(" freed=").1 is some(counts) { outcomes.add(counts) }
     }
 
-    for line in List.filled_by(110, i => "WHO {i + 1}") {
-      expect reply_to(edit state, line) == expected.apply(line)
-    }
+    _ = trial.check_every_number()
   }
 
   expect outcomes.size >= 4  // The DROPs free and release different amounts.
 }
 
 test "long runs in which mounts are renamed agree with the model, across snapshots" {
-  var rng = random.new(each(1..=4)), state = State {}, expected = Model.new()
-  var outcomes = Map<Text, Int>()
+  var trial = LongRun.new(), outcomes = Map<Text, Int>()
   for _ in 0..10 {
     for _ in 0..100 {
-      (from, to) = (rng.below(40), rng.below(40))
-      rename = "RENAME {random_mount(edit rng, from)} {random_mount(edit rng, to)}"
-      reply = reply_to(edit state, rename)
-      expect reply == expected.apply(rename)
+      reply = trial.check(random_rename(edit trial.rng))
       outcomes.increment(if reply.starts_with("OK") { "OK" } else { reply })
-      for line in [random_line(edit rng), random_listing(edit rng)] {
-        expect reply_to(edit state, line) == expected.apply(line)
-      }
+      trial.check_command_and_listing()
     }
 
-    for line in List.filled_by(110, i => "WHO {i + 1}") {
-      expect reply_to(edit state, line) == expected.apply(line)
-    }
-
-    state = through_snapshot(state)
+    _ = trial.check_every_number()
+    trial.restart()
   }
 
   expect outcomes.size == 3 and outcomes.all((_, count) => count > 50)  // Each reply is common.
 }
+
+// ## Snapshots
 
 test "a snapshot keeps held numbers apart from a live group of the same name" {
   var state = State {}
