@@ -9,6 +9,7 @@ import server/state_machine
 import ./contract
 import ./keeper { Dropped, Keeper, Refusal, has_stamp_with_mounts }
 import ./links { links_to }
+import ./listings { Listing }
 import ./machines { Machines, StampCount }
 import ./pages
 import ./pool
@@ -37,7 +38,11 @@ pub type Answer =
 pub type Request = state_machine.Call<Command, Query>
 pub type Reply = state_machine.Reply<Answer, Refusal, Finding>
 
-pub shared port Engine = state_machine.Machine<State, Command, Query, Answer, Refusal, Finding>
+// The state machine is read for a client's query, or for the event loop to measure a listing.
+pub type Lookup = query(Query) | measure(Listing)
+pub type Found = finding(Finding) | size(Size)
+
+pub shared port Engine = state_machine.Machine<State, Command, Lookup, Answer, Refusal, Found>
 
 pub type State { keeper: Keeper = Keeper.new() }
 
@@ -49,33 +54,65 @@ pub fn run(folder: Path, serve: concurrent fn() fails error.Error) {
     () => State {},
     config: state_machine.Config<Command> { may_grow },
     execute: (state, command) => execute(edit state.keeper, command),
-    look_up: (state, query) => queries.look_up(state.keeper, query),
+    look_up: (state, lookup) => look_up(state.keeper, lookup),
     serve: serve,
   )
+}
+
+fn look_up(keeper: Keeper, lookup: Lookup) -> Found {
+  claim never panics
+
+  match lookup {
+    :query(query) => :finding(queries.look_up(keeper, query))
+    :measure(listing) => :size(listings.size(keeper, listing))
+  }
 }
 
 // Runs the requests in order, and returns their replies once they're on disk. A shutdown waits for
 // that, so that it leaves no agent in doubt.
 pub fn submit(take requests: List<Request>) -> List<Reply> {
-  tasks.uncanceled(forever, () => state_machine.call_all(Engine, requests))
+  var calls = List<state_machine.Call<Command, Lookup>>()
+  calls.reserve(requests.size)
+  for request in take requests {
+    calls.push(match take request {
+      :execute(command) => :execute(command)
+      :look_up(query) => :look_up(:query(query))
+    })
+  }
+
+  outcomes = tasks.uncanceled(forever, () => state_machine.call_all(Engine, calls))
+  var replies = List<Reply>()
+  replies.reserve(outcomes.size)
+  for outcome in take outcomes {
+    replies.push(match take outcome {
+      :answered(answer) => :answered(answer)
+      :refused(refusal) => :refused(refusal)
+      :looked_up(:finding(finding)) => :looked_up(finding)
+      :looked_up(:size(_)) => panic("a client's query gets a finding")
+      :failed(failure) => :failed(failure)
+    })
+  }
+
+  replies
 }
 
 // Returns how many names the reply would list if the request ran now, or none if it's not a kind
 // of request that lists any.
 pub fn listing_size(request: Request) -> Size? {
-  (query, max_size) = match request {
-    :execute(:free(group)) => (Query.count_members(group), max_mounts_per_number)
-    :look_up(:who(number)) => (Query.count_slaves(number), max_mounts_per_number)
-    :look_up(:machines(after)) => (Query.count_machines(after), pages.max_page_size)
-    :look_up(:mounts(machine, after)) => (Query.count_mounts(machine, after), pages.max_page_size)
+  (listing, max_size) = match request {
+    :execute(:free(group)) => (Listing.members(group), max_mounts_per_number)
+    :look_up(:who(number)) => (Listing.slaves(number), max_mounts_per_number)
+    :look_up(:machines(after)) => (Listing.machines(after), pages.max_page_size)
+    :look_up(:mounts(machine, after)) => (Listing.mounts(machine, after), pages.max_page_size)
     else => return none
   }
 
-  finding = tasks.uncanceled(forever, () => state_machine.look_up(Engine, query)) catch _ {
+  lookup = Lookup.measure(listing)
+  found = tasks.uncanceled(forever, () => state_machine.look_up(Engine, lookup)) catch _ {
     return max_size  // The disk is failing, but may be back when the request runs.
   }
 
-  :count(size) = finding else panic("a query for a count finds one")
+  :size(size) = found else panic("measuring a listing gives its size")
   size
 }
 

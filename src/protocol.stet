@@ -89,7 +89,6 @@ fn format_finding(take finding: Finding) -> Text {
     :machines(total, page) => format_machines(total, page)
     :mounts(total, stamp, page) => format_mounts(total, stamp, page)
     :no_machine => "ERR no_machine\n"
-    :count(count) => "OK {count}\n"
   }
 }
 

@@ -1,4 +1,4 @@
-// The questions that operators can ask, and those that tell the server how long a listing would be.
+// The questions that operators can ask.
 import ./keeper { Keeper, has_stamp_with_mounts, index_has_right_count, index_has_right_mounts }
 import ./links { links_to }
 import ./pages
@@ -9,10 +9,6 @@ pub type Query =
   | trace(mount: Name)
   | machines(after: MachineName?)
   | mounts(machine: MachineName, after: Name?)
-  | count_members(group: Name)
-  | count_slaves(Number)
-  | count_machines(after: MachineName?)
-  | count_mounts(machine: MachineName, after: Name?)
 
 pub type Finding =
   | unused
@@ -21,7 +17,6 @@ pub type Finding =
   | machines(total: Size, page: List<ListedMachine>)
   | mounts(total: Size, stamp: Stamp, page: List<ListedMount>)
   | no_machine
-  | count(Size)
 
 // What names a number. If its group isn't live, the slaves are why it's still held.
 pub data Usage { group: Name, is_live: Bool, member_count: Size, slaves: List<Slave> }
@@ -45,16 +40,8 @@ pub fn look_up(keeper: Keeper, query: Query) -> Finding {
         and shared == keeper.members.numbers.get(mount)
         and master == keeper.slaves.numbers.get(mount)
     }
-    :count_members(group) => result is :count(count) and match keeper.groups.get(group) {
-      some(number) => count == links_to(keeper.members.numbers, number)
-      none => count == 0
-    }
-    :count_slaves(number) => {
-      result is :count(count) and count == links_to(keeper.slaves.numbers, number)
-    }
     :machines(after) => lists_machines(keeper, after, result)
     :mounts(machine, after) => lists_mounts(keeper, machine, after, result)
-    :count_machines(_) | :count_mounts(_, _) => result is :count(_)
   }
 
   match query {
@@ -62,15 +49,6 @@ pub fn look_up(keeper: Keeper, query: Query) -> Finding {
     :trace(mount) => :mount(keeper.members.numbers.get(mount), keeper.slaves.numbers.get(mount))
     :machines(after) => list_machines(keeper, after)
     :mounts(machine, after) => list_mounts(keeper, machine, after)
-    :count_members(group) => {
-      :count(keeper.members.count(keeper.groups.get(group) else return :count(0)))
-    }
-    :count_slaves(number) => :count(keeper.slaves.count(number))
-    :count_machines(after) => :count(pages.size(keeper.machines.by_name, after))
-    :count_mounts(machine, after) => {
-      found = keeper.machines.by_name.get(machine) else return :count(0)
-      :count(pages.size(found.mounts, after))
-    }
   }
 }
 
