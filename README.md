@@ -96,7 +96,7 @@ These hold for any number of groups and mounts, after any requests. A command is
 - `WHO` finds the right group, its count of members, and just the slaves that name the number, each with its own group. `TRACE` finds the mount's group and master.
 - `MACHINES` and `MOUNTS` find exactly the machines and mounts that `TRACE` does, with the right totals, numbers and stamp. Each lists the first 1,000 after the name that it's given, in order.
 - A snapshot, which is the saved copy of the state, never contradicts itself. Restoring its rows in order gives the same groups, numbers, held names, members, slaves and stamps.
-- Parsing a line, running it and wording its reply never panic, unless memory or the numbers run out.
+- Parsing a line, running it and wording its reply never panic, unless memory, the numbers or the stamps run out.
 
 The proofs leave out three things:
 - **Restarts.** The rules hold across one only if what was saved comes back whole. Writing a snapshot's rows out and reading them back isn't proved. If the log's end is lost or damaged, numbers and stamps can be issued again.

@@ -130,8 +130,12 @@ fn may_grow(command: Command) -> Bool {
 }
 
 pub fn execute(edit keeper: Keeper, command: Command) -> Answer fails Refusal {
-  // A panic here would end the server. Memory runs out long before either of these can happen.
-  claim never panics except [pool.run_out_of_numbers, sorted.SortedMap.count_one_more]
+  // A panic here would end the server. Memory runs out long before any of these can happen.
+  claim never panics except [
+    pool.run_out_of_numbers,
+    machines.run_out_of_stamps,
+    sorted.SortedMap.count_one_more,
+  ]
 
   claim succeeds == contract.is_allowed(old keeper, command)
   claim if fails refusal { contract.is_right_refusal(old keeper, command, refusal) }

@@ -1,7 +1,6 @@
 // Each machine's stamp, and an index of its mounts. A machine is only here while it has some.
 import sorted { SortedMap }
 import ./peak { Peak }
-import ./pool
 import ./terms { MachineName, Name, Stamp, machine_of }
 
 pub type Machines {
@@ -98,11 +97,13 @@ pub fn Machines.record(edit self, mount: Name) {
   }
 
   name = machine_of(mount) else return
-  @last_stamp = @last_stamp.checked_add(1) else pool.run_out_of_numbers()
+  @last_stamp = @last_stamp.checked_add(1) else run_out_of_stamps()
   edit machine = @by_name.get_or_insert(name, Machine { stamp: @last_stamp })
   machine.stamp = @last_stamp
   _ = machine.mounts.put(mount, ())
 }
+
+pub fn run_out_of_stamps() -> never { panic("every stamp has been issued") }
 
 // Call this once a mount is neither a member nor a slave.
 pub fn Machines.remove(edit self, mount: Name) {
