@@ -116,7 +116,7 @@ fn HangUps.note_write(edit self, connection: Int) {
 
 fn HangUps.is_reset(self, connection: Int) -> Bool { @reset.has(connection) }
 
-with fake_net, Journal = Runs {}, Resets = HangUps {}
+with fake_net, Journal = Runs {}, Resets = HangUps {}, Net = WithResets {}
 
 fn hang_up(socket: net.Conn) {
   Resets.note_close(fake_net.connection_number(socket))
@@ -124,9 +124,7 @@ fn hang_up(socket: net.Conn) {
 }
 
 fn with_server<E>(work: fn() fails E) {
-  with Net = WithResets {} {
-    with_loop(request => listing_size(request), requests => submit(requests), small_budget, work)
-  }
+  with_loop(request => listing_size(request), requests => submit(requests), small_budget, work)
 }
 
 fn send(client: Str, lines: [Line]) -> net.Conn {
