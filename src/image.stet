@@ -112,6 +112,7 @@ pub fn restore_all(
   for at, row in rows {
     invariant is_snapshot_of(rows[..at], keeper)
 
+    // The image so far accepts this row, and so does the Keeper's, which is equal to it.
     proof prefix_is_accepted(rows, at + 1)
     proof equal_images_agree(replayed(rows[..at]) else empty_image(), image_of(keeper), row)
     restore_row(edit keeper, row)
@@ -126,6 +127,7 @@ fn restore_stamps(edit keeper: Keeper, rows: [SnapshotRow], original: ProofOnly<
   claim succeeds and identical(image_of(keeper), image_of(old keeper))
   claim has_same_stamps(keeper.machines, original.machines)
 
+  // They have the same mounts, and so the same machines, so no row names an unknown one.
   prove every mount: Name { keeper.has_mount(mount) == original.has_mount(mount) }
   proof has_stamp_with_mounts(keeper)
   proof has_stamp_with_mounts(original)

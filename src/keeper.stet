@@ -1,4 +1,6 @@
 // The groups and their numbers, and the rules for changing them. Nothing here waits or uses a port.
+part drop_spec, index_lemmas
+
 import ./links { Links, is_renamed, links_to }
 import ./machines { Machines, StampCount, keeps_stamps, restamps, restamps_after_removal }
 import ./peak { Peak }
@@ -313,6 +315,9 @@ pub fn Keeper.rename(edit self, mount: Name, new_name: Name) fails Refusal {
   @slaves.rename(mount, new_name)
   @machines.remove(mount)
   @machines.record(new_name)  // The new stamp keeps a late DROP from removing the mount.
+
+  // No hold begins or ends, since each number has as many slaves as before. The step mentions
+  // `count` for its claim that a count is over 0 just when some mount has that number.
   prove every number: Number { @is_held(number) == (old self).is_held(number) } by {
     prove @slaves.count(number) == (old @slaves).count(number)
   }
@@ -347,6 +352,7 @@ pub fn Keeper.drop(edit self, machine: MachineName, stamp: Stamp) -> Dropped fai
       and result.released == old @owners.size - @owners.size
   }
 
+  // The code reads the index, and the claims are about the members and slaves themselves.
   proof has_stamp_with_mounts(self)
   proof index_has_right_count(self, machine)
   current = @machines.stamp_of(machine) else fail Refusal.no_machine
@@ -363,7 +369,11 @@ pub fn Keeper.drop(edit self, machine: MachineName, stamp: Stamp) -> Dropped fai
     @drop_mount(mount) catch _ { panic("nothing stops a mount from being removed") }
   }
 
+  // The index has none of the machine's mounts left, so no member or slave is on it.
   prove every mount: Name { machine_of(mount) != machine or not @has_mount(mount) }
+
+  // That tells which groups have no members left. As in `rename`, the step only mentions `count`
+  // for its claim.
   prove every number: Number {
     (links_to(@members.numbers, number) > 0) == any _, each in @members.numbers { each == number }
   } by {
@@ -371,49 +381,6 @@ pub fn Keeper.drop(edit self, machine: MachineName, stamp: Stamp) -> Dropped fai
   }
 
   Dropped { mounts, freed: group_count - @groups.size, released: number_count - @owners.size }
-}
-
-// True if only some of the machine's mounts are gone, and the groups that those left empty.
-spec fn is_partly_dropped(before: Keeper, machine: MachineName, after: Keeper) -> Bool {
-  loses_only(before.members.numbers, machine, after.members.numbers)
-    and loses_only(before.slaves.numbers, machine, after.slaves.numbers)
-    and frees_emptied_groups(before, after)
-    and keeps_stamps(before.machines, after.machines)
-    and only_shrinks(before, after)
-    and every number: Number {
-      links_to(after.members.numbers, number) <= links_to(before.members.numbers, number)
-    }
-}
-
-// True if no group or number was added.
-spec fn only_shrinks(before: Keeper, after: Keeper) -> Bool {
-  after.groups.size <= before.groups.size
-    and after.owners.size <= before.owners.size
-    and every number: Number {
-      not after.owners.has(number) or after.owners.get(number) == before.owners.get(number)
-    }
-}
-
-spec fn loses_only(
-  before: Map<Name, Number>,
-  machine: MachineName,
-  after: Map<Name, Number>,
-) -> Bool {
-  every mount: Name {
-    after.get(mount) == before.get(mount) or (machine_of(mount) == machine and not after.has(mount))
-  }
-}
-
-spec fn frees_emptied_groups(before: Keeper, after: Keeper) -> Bool {
-  every group: Name {
-    if before.groups.get(group) is some(number)
-        and links_to(before.members.numbers, number) > 0
-        and links_to(after.members.numbers, number) == 0 {
-      not after.groups.has(group)
-    } else {
-      after.groups.get(group) == before.groups.get(group)
-    }
-  }
 }
 
 // Does what the mount's agent would have done.
@@ -434,62 +401,13 @@ fn Keeper.drop_mount(edit self, mount: Name) fails Refusal {
   if @leave(group, mount) == 0 { _ = @free(group) }
 }
 
-// These two are only for restoring a snapshot. They return false if its rows disagree.
+// ## Restoring a snapshot
+
+// These two return false if its rows disagree.
 pub fn Keeper.restore_stamp(edit self, machine: MachineName, stamp: Stamp) -> Bool {
   @machines.restore_stamp(machine, stamp)
 }
 
 pub fn Keeper.restore_last_stamp(edit self, last_stamp: StampCount) -> Bool {
   @machines.restore_last_stamp(last_stamp)
-}
-
-// ## Lemmas
-
-pub proof fn has_stamp_with_mounts(keeper: Keeper) {
-  claim every machine: MachineName {
-    (keeper.machines.stamp_of(machine) is not none) == keeper.has_machine(machine)
-  } by {
-    if keeper.machines.by_name.get(machine) is some(found) {
-      mount = found.mounts.entries()[0].key
-      prove keeper.machines.lists(machine, mount)
-    }
-  }
-}
-
-pub proof fn index_has_right_mounts(keeper: Keeper, machine: MachineName) {
-  claim every mount: Name {
-    keeper.machines.lists(machine, mount)
-      == (keeper.has_mount(mount) and machine_of(mount) == machine)
-  }
-}
-
-pub proof fn index_has_right_count(keeper: Keeper, machine: MachineName) {
-  claim keeper.machines.mount_count(machine) == keeper.mounts_on(machine).size
-
-  index_has_right_mounts(keeper, machine)
-  mounts = keeper.mounts_on(machine)
-  prove every mount: Name { mounts.has(mount) == keeper.machines.lists(machine, mount) }
-  prove mounts.all_distinct(mount => mount) by {
-    members = keeper.members.numbers.entry_list().map(entry => entry.key)
-    slaves = keeper.slaves.numbers.entry_list().map(entry => entry.key)
-    prove members.all_distinct(mount => mount)
-    prove slaves.all_distinct(mount => mount)
-    first = members.filter(mount => machine_of(mount) == machine)
-    rest =
-      slaves.filter(mount => machine_of(mount) == machine and not keeper.members.numbers.has(mount))
-    prove first.all_distinct(mount => mount)
-    prove rest.all_distinct(mount => mount)
-    prove every mount in first { keeper.members.numbers.has(mount) }
-    prove every mount in rest { not keeper.members.numbers.has(mount) }
-  }
-
-  if keeper.machines.by_name.get(machine) is some(found) {
-    found.mounts.size_counts_entries()
-    found.mounts.is_ascending_when_valid()
-    indexed = found.mounts.entries().map(entry => entry.key)
-    pigeonhole(indexed, mount => mount, mounts)
-    pigeonhole(mounts, mount => mount, indexed)
-  } else {
-    prove mounts.size == 0 or mounts.has(mounts[0])
-  }
 }

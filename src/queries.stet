@@ -125,6 +125,7 @@ spec fn lists_mounts(keeper: Keeper, machine: MachineName, after: Name?, finding
 fn list_machines(keeper: Keeper, after: MachineName?) -> Finding {
   claim lists_machines(keeper, after, result)
 
+  // The index has the right machines, and the right count for each.
   proof has_stamp_with_mounts(keeper)
   prove every name: MachineName {
     keeper.machines.mount_count(name) == keeper.mounts_on(name).size
@@ -142,6 +143,7 @@ fn list_machines(keeper: Keeper, after: MachineName?) -> Finding {
 fn list_mounts(keeper: Keeper, machine: MachineName, after: Name?) -> Finding {
   claim lists_mounts(keeper, machine, after, result)
 
+  // The code reads the index, and the claim is about the members and slaves themselves.
   proof has_stamp_with_mounts(keeper)
   proof index_has_right_mounts(keeper, machine)
   proof index_has_right_count(keeper, machine)

@@ -91,6 +91,7 @@ fn save_group(
         == if members[..at].has(each) { number } else { start.members.get(each) }
     }
 
+    // The image has only the members before this one, so the group has room for it.
     proof count_is_at_most(saved.image.members, number, members[..at])
     save_row(:member(group, mount), edit saved, save)
   }
@@ -104,6 +105,7 @@ fn save_group(
         == if slaves[..at].has(each) { number } else { middle.slaves.get(each) }
     }
 
+    // Likewise, it has room for this slave.
     proof count_is_at_most(saved.image.slaves, number, slaves[..at])
     save_row(:slave(group, mount), edit saved, save)
   }
@@ -152,6 +154,7 @@ fn restore_row(edit keeper: Keeper, row: SnapshotRow) {
     image_of(keeper) == image_of(old keeper).with_row(row)
   }
 
+  // A group that has room in the image isn't full in the Keeper.
   proof counts_agree(keeper.members.numbers)
   proof counts_agree(keeper.slaves.numbers)
   match row {
