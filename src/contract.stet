@@ -4,7 +4,7 @@
 import ./engine { Answer, Command }
 import ./keeper { Keeper, Refusal }
 import ./links { is_renamed, links_to }
-import ./machines { keeps_stamps, restamps, restamps_after_removal }
+import ./machines { keeps_machines, keeps_stamps, restamps }
 import ./terms { MachineName, Name, Number, machine_of, same_except }
 
 // README.md's limit. It's written out again so that a slip in the code's constant is caught.
@@ -139,8 +139,11 @@ pub spec fn has_all_members(keeper: Keeper, machine: MachineName, number: Number
 // What a command that succeeded does to the stamps. A machine has one just while it has mounts.
 pub spec fn has_right_stamps(before: Keeper, command: Command, after: Keeper) -> Bool {
   match command {
-    :join(_, mount) | :slave(_, mount) => restamps(before.machines, mount, after.machines)
-    :rename(_, new_name) => restamps_after_removal(before.machines, new_name, after.machines)
+    :join(_, mount) | :slave(_, mount) => {
+      restamps(before.machines, mount, after.machines)
+        and keeps_machines(before.machines, after.machines)
+    }
+    :rename(_, new_name) => restamps(before.machines, new_name, after.machines)
     :create(_) | :free(_) | :leave(_, _) | :unslave(_) | :drop(_, _) => {
       keeps_stamps(before.machines, after.machines)
     }

@@ -2,7 +2,7 @@
 part drop_spec, index_lemmas
 
 import ./links { Links, is_renamed, links_to }
-import ./machines { Machines, StampCount, keeps_stamps, restamps, restamps_after_removal }
+import ./machines { Machines, StampCount, keeps_machines, keeps_stamps, restamps }
 import ./peak { Peak }
 import ./pool { Pool }
 import ./terms { MachineName, Name, Number, Stamp, machine_of, max_mounts_per_number, same_except }
@@ -191,7 +191,10 @@ pub fn Keeper.join(edit self, group: Name, mount: Name) -> Number fails Refusal 
     @groups.get(group) == result and @members.numbers.get(mount) == result
   }
 
-  claim if succeeds { restamps(old @machines, mount, @machines) }
+  claim if succeeds {
+    restamps(old @machines, mount, @machines) and keeps_machines(old @machines, @machines)
+  }
+
   claim same_except(mount, old @members.numbers, @members.numbers)
   claim identical(@groups, old @groups) and identical(@slaves, old @slaves)
 
@@ -246,7 +249,10 @@ pub fn Keeper.add_slave(edit self, group: Name, mount: Name) -> Number fails Ref
     @groups.get(group) == result and @slaves.numbers.get(mount) == result
   }
 
-  claim if succeeds { restamps(old @machines, mount, @machines) }
+  claim if succeeds {
+    restamps(old @machines, mount, @machines) and keeps_machines(old @machines, @machines)
+  }
+
   claim same_except(mount, old @slaves.numbers, @slaves.numbers)
   claim identical(@groups, old @groups) and identical(@members, old @members)
 
@@ -301,7 +307,7 @@ pub fn Keeper.rename(edit self, mount: Name, new_name: Name) fails Refusal {
       and is_renamed(old @slaves.numbers, mount, new_name, @slaves.numbers)
   }
 
-  claim if succeeds { restamps_after_removal(old @machines, new_name, @machines) }
+  claim if succeeds { restamps(old @machines, new_name, @machines) }
   claim identical(@groups, old @groups) and identical(@owners, old @owners)
   claim every number: Number {
     links_to(@members.numbers, number) == links_to(old @members.numbers, number)

@@ -44,20 +44,9 @@ pub spec fn Machines.is_outdated(self, name: MachineName, stamp: Stamp) -> Bool 
   stamp <= @last_stamp and @stamp_of(name) != stamp
 }
 
-// True if the mount's machine got a stamp that's later than all before it, and no other changed.
+// True if the mount's machine got a stamp that's later than all before it, and each other machine
+// that's left has the stamp that it had.
 pub spec fn restamps(before: Machines, mount: Name, after: Machines) -> Bool {
-  after.last_stamp == before.last_stamp + (if machine_of(mount) is none { 0 } else { 1 })
-    and every name: MachineName {
-      if machine_of(mount) == name {
-        after.stamp_of(name) == after.last_stamp
-      } else {
-        after.stamp_of(name) == before.stamp_of(name)
-      }
-    }
-}
-
-// Like `restamps`, but another machine may have gone.
-pub spec fn restamps_after_removal(before: Machines, mount: Name, after: Machines) -> Bool {
   after.last_stamp == before.last_stamp + (if machine_of(mount) is none { 0 } else { 1 })
     and every name: MachineName {
       if machine_of(mount) == name {
@@ -72,6 +61,13 @@ pub spec fn restamps_after_removal(before: Machines, mount: Name, after: Machine
 pub spec fn keeps_stamps(before: Machines, after: Machines) -> Bool {
   after.last_stamp == before.last_stamp and every name: MachineName {
     after.stamp_of(name) is none or after.stamp_of(name) == before.stamp_of(name)
+  }
+}
+
+// True if no machine has gone.
+pub spec fn keeps_machines(before: Machines, after: Machines) -> Bool {
+  every name: MachineName {
+    before.stamp_of(name) is none or after.stamp_of(name) is not none
   }
 }
 
@@ -92,6 +88,7 @@ pub fn Machines.last_mount(self, name: MachineName) -> Name? {
 // Call this whenever a mount is recorded as a member or a slave, even if it was one already.
 pub fn Machines.record(edit self, mount: Name) {
   claim restamps(old self, mount, self)
+  claim keeps_machines(old self, self)
   claim every each: Name {
     @has(each) == ((old self).has(each) or (each == mount and machine_of(mount) is not none))
   }
