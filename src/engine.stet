@@ -14,6 +14,7 @@ import ./machines { Machines, StampCount }
 import ./pages
 import ./pool
 import ./queries { Finding, Query }
+import ./safety
 import ./terms { MachineName, Name, Number, Stamp, machine_of, max_mounts_per_number }
 
 pub type Command =
@@ -146,77 +147,18 @@ pub fn execute(edit keeper: Keeper, command: Command) -> Answer fails Refusal {
     contract.is_right_answer(old keeper, command, keeper, result)
   }
 
-  // **No lost numbers.** A group's number stays its own until that group is freed with no members,
-  // or a DROP removes them all.
-  claim every group, number in old keeper.groups {
-    keeper.groups.get(group) == number
-      or (command == :free(group) and every _, each in keeper.members.numbers { each != number })
-      or (command is :drop(machine, _) and contract.has_all_members(old keeper, machine, number))
-  }
-
-  // **No false masters.** A held number that isn't live never becomes some group's number.
-  claim every _, master in old keeper.slaves.numbers {
-    if keeper.is_live(master) { (old keeper).is_live(master) }
-  }
-
-  // **Tracing.** Until its own UNSLAVE, or its machine's DROP, a slave leads to the same number and
-  // the same group's name. After a RENAME, its new name does.
-  claim every mount, master in old keeper.slaves.numbers {
-    name = if succeeds and command is :rename(renamed, new_name) and renamed == mount {
-      new_name
-    } else {
-      mount
-    }
-
-    command == :unslave(mount)
-      or (command is :drop(machine, _) and machine_of(mount) == machine)
-      or (keeper.slaves.numbers.get(name) == master
-        and keeper.owners.get(master) == (old keeper.owners).get(master))
-  }
-
-  // **Harmless renaming.** A RENAME changes no count, and takes or releases no number. The mount
-  // had just one of its two names before, and has just one after.
-  claim if command is :rename(_, _) {
-    identical(keeper.owners, old keeper.owners) and every number: Number {
-      links_to(keeper.members.numbers, number) == links_to(old keeper.members.numbers, number)
-        and links_to(keeper.slaves.numbers, number) == links_to(old keeper.slaves.numbers, number)
-    }
-  }
-
+  claim safety.loses_no_number(old keeper, command, keeper)
+  claim safety.makes_no_false_master(old keeper, keeper)
+  claim safety.keeps_traces(old keeper, command, succeeds, keeper)
+  claim if command is :rename(_, _) { safety.keeps_counts(old keeper, keeper) }
   claim if succeeds and command is :rename(mount, new_name) {
-    (old keeper).has_mount(mount) != (old keeper).has_mount(new_name)
-      and keeper.has_mount(mount) != keeper.has_mount(new_name)
+    safety.has_one_name(old keeper, mount, new_name)
+      and safety.has_one_name(keeper, mount, new_name)
   }
 
-  // **No late DROPs.** Recording a mount outdates its machine's stamp, as does the machine's end.
-  // An outdated stamp stays so, and a DROP that gives one changes nothing.
-  claim if succeeds and command is :join(_, mount) | :slave(_, mount) | :rename(_, mount) {
-    machine_of(mount) is none
-      or (machine_of(mount) is some(machine)
-        and keeper.machines.stamp_of(machine) != (old keeper.machines).stamp_of(machine))
-  }
-
-  // Whatever the command, a machine that gains a mount doesn't keep its stamp.
-  claim every mount: Name {
-    if keeper.has_mount(mount)
-        and not (old keeper).has_mount(mount)
-        and machine_of(mount) is some(machine) {
-      keeper.machines.stamp_of(machine) != (old keeper.machines).stamp_of(machine)
-    }
-  }
-
-  claim every machine: MachineName {
-    every stamp: Stamp {
-      if (old keeper.machines).stamp_of(machine) == stamp {
-        keeper.machines.stamp_of(machine) == stamp or keeper.machines.is_outdated(machine, stamp)
-      } else if (old keeper.machines).is_outdated(machine, stamp) {
-        keeper.machines.is_outdated(machine, stamp)
-          and (command != :drop(machine, stamp) or identical(keeper, old keeper))
-      } else {
-        true
-      }
-    }
-  }
+  claim if succeeds { safety.restamps_recorded_mount(old keeper, command, keeper) }
+  claim safety.restamps_gained_mounts(old keeper, keeper)
+  claim safety.revives_no_stamp(old keeper, command, keeper)
 
   match command {
     :create(group) => :number(keeper.create(group))
